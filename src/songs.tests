@@ -1,0 +1,47 @@
+const header = "title,key,tempo,length\n"
+
+fn refusal(text: Str) -> Text {
+  _ = parse_list(text) catch e { return "{e}" }
+  "accepted"
+}
+
+test "columns are found by name, in a file that a spreadsheet saved" {
+  text =
+    "\u{feff}Length, Tempo ,Key,Title,Singer\r\n3:45, 120 ,F#m,\"Hello, Goodbye\",Ann\r\n,,,,\r\n"
+  expect parse_list(text) == [
+    Song {
+      title: "Hello, Goodbye",
+      key: MusicalKey { letter: :f, accidental: :sharp, mode: :minor },
+      tempo: 120,
+      length: Length { seconds: 225 },
+    },
+  ]
+}
+
+test "a mistake is reported with its line" {
+  good = "{header}One,C,120,3:00\n"
+  expect parse_list("{good} ,C,120,3:00") fails :bad_song(3, :blank_title)
+  expect parse_list("{good}ONE,D,90,2:00") fails :bad_song(3, :repeated_title)
+  expect parse_list("{good}Two,H,120,3:00") fails :bad_song(3, :bad_key)
+  expect parse_list("{good}Two,C,{each("0", "10001", "92.5", "")},3:00") fails :bad_song(
+    3,
+    :bad_tempo,
+  )
+  expect parse_list("{good}Two,C,120,180") fails :bad_song(3, :bad_length)
+  expect refusal("{good}Two,C,120")
+    == "a row has a different number of cells than the header, on line 3"
+}
+
+expect refusal("") == `the first line must name a column "title"`
+expect refusal("title,key,length\n") == `the first line must name a column "tempo"`
+
+test "a title is found in any case" {
+  songs = parse_list("{header}One,C,120,3:00\nÉté,G,90,2:00\n")
+  expect find(songs, "éTÉ") == 1 and find(songs, "On") is none
+}
+
+test "a damaged list is read or refused, without a panic" (position: u8, new_byte: u8) {
+  var bytes = concat([header, "\"One, Two\",Bb minor,120,3:00\nThree,F#,90,1:02:03\n"])
+  bytes[Int(position) % bytes.size] = new_byte
+  _ = refusal(bytes.utf8_lossy())
+}
