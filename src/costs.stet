@@ -1,0 +1,38 @@
+// What it costs to go from one song to the next. A lower cost is a smoother set.
+import ./keys
+import ./songs { Song }
+
+pub data Transition { key: Int, tempo: Int, energy: Int }
+
+pub fn Transition.total(self) -> Int { @key + @tempo + @energy }
+
+// The cost of going from `from` to `to` as transition `number` of `count`, counting from 1.
+pub fn transition(from: Song, to: Song, number: Int, count: Int) -> Transition {
+  require 1 <= number <= count
+
+  // No rough transition can be paid for by another, and speeding up never costs energy.
+  claim result.key >= 0 and result.tempo >= 0 and result.energy >= 0
+  claim (result.energy == 0) == (to.tempo >= from.tempo)
+
+  // Squares make one leap cost more than the same distance in small steps.
+  steps = keys.distance(from.key, to.key)
+  change = to.tempo - from.tempo
+  Transition {
+    key: 10 * steps * steps,
+    tempo: (change * change).ceil_div(10),
+    energy: if change < 0 { (4 * -change * number).ceil_div(count) } else { 0 },
+  }
+}
+
+// The cost of the transition that leads into `songs[at]`.
+pub fn transition_into(songs: [Song], at: Int) -> Transition {
+  require 1 <= at < songs.size
+
+  transition(songs[at - 1], songs[at], at, songs.size - 1)
+}
+
+pub fn total(songs: [Song]) -> Int {
+  var sum = 0
+  for at in 1..songs.size { sum += transition_into(songs, at).total() }
+  sum
+}
