@@ -1,6 +1,8 @@
-// Songs for the other tests.
+// Songs and lineups for the other tests.
+import random
 import ./keys
 import ./lengths { Length, Seconds }
+import ./lineup { Lineup }
 import ./songs { Song, Tempo }
 
 pub fn song(title: Str, key: Str = "C", tempo: Tempo = 120, seconds: Seconds = 180) -> Song {
@@ -13,3 +15,23 @@ pub fn song(title: Str, key: Str = "C", tempo: Tempo = 120, seconds: Seconds = 1
 }
 
 pub fn titles(songs: [Song]) -> Text { songs.map(each_song => each_song.title).join(" ") }
+
+// A lineup of all these songs, whose first and last are the pins.
+pub fn lineup_of(songs: [Song]) -> Frozen<Lineup> {
+  closer_at = songs.size - 1
+  limit = Length { seconds: songs.sum(each_song => each_song.length.seconds) }
+  choice = lineup.choose(songs[0], songs[closer_at], songs[1..closer_at], limit) catch _ {
+    panic("the limit has room for every song")
+  }
+
+  Frozen.of(choice.lineup)
+}
+
+// A lineup of songs with random keys and tempos, which are titled 0, 1, 2 and so on.
+pub fn random_lineup(song_count: Size, seed: Int = 0) -> Frozen<Lineup> {
+  names: List<Text> = ["C", "G", "D", "A", "E", "B", "F", "Bb", "Eb", "Am", "F#m", "Bbm"]
+  var rng = random.new(seed)
+  lineup_of(
+    List.filled_by(song_count, at => song("{at}", names[rng.below(12)], rng.between(70, 180)))
+  )
+}

@@ -1,0 +1,90 @@
+// An order of the chosen songs. Only this module can make or change one, so the claims on Order
+// cover every order that a chain holds or reports, and the one that's kept.
+import random { Rng }
+import ./costs
+import ./lineup { Lineup, playing_time }
+import ./songs { Song }
+
+pub type Order {
+  pub readonly lineup: Frozen<Lineup>,
+  pub readonly songs: List<Song>,
+  pub readonly cost: Int,
+}
+  claim is_rearrangement(@songs, @lineup.songs)
+  claim playing_time(@songs) <= @lineup.limit.seconds
+  claim @cost == costs.total(@songs)
+
+// Whether the lists have the same songs, as often each, with the same first and the same last.
+spec fn is_rearrangement(a: [Song], b: [Song]) -> Bool {
+  a.size == b.size and is_permutation(a, b) and a.first() == b.first() and a.last() == b.last()
+}
+
+pub fn Order.shuffled(take lineup: Frozen<Lineup>, edit rng: Rng) -> Order {
+  claim result.lineup == old lineup
+
+  var songs = copy lineup.songs
+  closer_at = songs.size - 1
+  rng.shuffle(edit songs[1..closer_at])
+  cost = costs.total(songs)
+  Order { lineup, songs, cost }
+}
+
+// A change to the stretch of songs from `first` to `last`, including both.
+pub data Move { first: Size, last: Size, change: Change } where first < last
+
+pub type Change =
+  | swap_ends
+  | reverse
+  | rotate(Size)  // Moves so many songs from the stretch's start to its end.
+
+// Whether the move can be made in a set of this many songs, and leaves the pins alone.
+pub fn Move.fits(self, song_count: Size) -> Bool {
+  if @change is :rotate(count) and count > @last - @first { return false }
+  1 <= @first and @last < song_count - 1
+}
+
+// Makes the move, unless it would raise the cost by more than `max_rise`.
+pub fn Order.try_move(edit self, move: Move, max_rise: Int) {
+  require move.fits(@songs.size)
+  claim @lineup == old @lineup
+  claim @cost - old @cost <= max_rise or @songs == old @songs
+
+  move.apply(edit @songs)
+  cost = costs.total(@songs)
+  if cost - @cost <= max_rise { @cost = cost } else { move.undo(edit @songs) }
+}
+
+fn Move.apply(self, edit songs: [Song]) {
+  match @change {
+    :swap_ends => songs.swap(@first, @last)
+    :reverse => songs[@first..@last + 1].reverse()
+    :rotate(count) => songs[@first..@last + 1].rotate_left(count)
+  }
+}
+
+fn Move.undo(self, edit songs: [Song]) {
+  match @change {
+    :swap_ends | :reverse => @apply(edit songs)
+    :rotate(count) => songs[@first..@last + 1].rotate_left(@last + 1 - @first - count)
+  }
+}
+
+// Returns none if there are fewer than two songs between the pins, since nothing can move then.
+pub fn Move.random(song_count: Size, edit rng: Rng) -> Move? {
+  claim (result is none) == (song_count < 4)
+  claim if result is some(move) { move.fits(song_count) }
+
+  if song_count < 4 { return none }
+  one = rng.between(1, song_count - 2)
+  drawn = rng.between(1, song_count - 3)
+  other = if drawn < one { drawn } else { drawn + 1 }
+  first = min(one, other)
+  last = max(one, other)
+  change: Change = match rng.below(3) {
+    0 => :swap_ends
+    1 => :reverse
+    else => :rotate(rng.between(1, last - first))
+  }
+
+  Move { first, last, change }
+}
