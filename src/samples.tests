@@ -1,8 +1,9 @@
-// Songs and lineups for the other tests.
+// Songs, lineups and orders for the other tests.
 import random
 import ./keys
 import ./lengths { Length, Seconds }
 import ./lineup { Lineup }
+import ./order { Order }
 import ./songs { Song, Tempo }
 
 pub fn song(title: Str, key: Str = "C", tempo: Tempo = 120, seconds: Seconds = 180) -> Song {
@@ -34,4 +35,14 @@ pub fn random_lineup(song_count: Size, seed: Int = 0) -> Frozen<Lineup> {
   lineup_of(
     List.filled_by(song_count, at => song("{at}", names[rng.below(12)], rng.between(70, 180)))
   )
+}
+
+// Orders of one lineup, each of which costs more than the one before.
+pub fn ranked_orders() -> List<Order> {
+  songs = random_lineup(8)
+  var rng = random.new(0)
+  var orders = List.filled_by(10, _ => Order.shuffled(songs, edit rng))
+  orders.sort_by(order => order.cost)
+  orders.dedup_by(order => order.cost)
+  orders
 }
