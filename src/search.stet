@@ -1,0 +1,78 @@
+// Runs the chains at once, each in a task of its own, beside the best-keeper that they report to.
+import cores
+import random
+import tasks
+import server/mailbox
+import ./chain { Chain }
+import ./keeper { Keeper, Patience, Reply, Report }
+import ./lineup { Lineup }
+
+// Each chain holds its own copies of the songs, so a slip of the finger mustn't start billions.
+pub type ChainCount = Int where 1 <= it <= 10_000
+pub type Rounds = Int where it >= 1
+
+// In each round, a chain tries `moves_per_round` moves and then reports.
+pub data Plan {
+  chains: ChainCount,
+  rounds: Rounds,
+  patience: Patience,
+  seed: Int,
+  moves_per_round: Size = 2000,
+}
+
+// The search was canceled before all of its chains had finished.
+pub data Interrupted {}
+
+shared port BestKeeper = mailbox.Mailbox<Report, Reply>
+
+// Returns the best order that any chain found. `watch` is told of each reply as it's made, along
+// with the report that it answers and the best so far.
+pub fn find_best(lineup: Frozen<Lineup>, plan: Plan, watch: fn(Exchange)) -> Report {
+  claim if succeeds { result.order.lineup == lineup }
+
+  var keeper = Keeper.new(lineup, plan.patience)
+  with BestKeeper = mailbox.new() {
+    _ = tasks.all(
+      () => serve(edit keeper, watch),
+      () => {
+        tasks.each_index(plan.chains, index => run_chain(index + 1, lineup, plan))
+        BestKeeper.close()
+      },
+    )
+  }
+
+  keeper.best else panic("every chain has reported")
+}
+
+pub data Exchange { report: Report, reply: Reply, best: Report }
+
+// Answers reports, one at a time, until the mailbox is closed.
+fn serve(edit keeper: Keeper, watch: fn(Exchange)) {
+  mailbox.serve(BestKeeper, report => {
+    reply = keeper.receive(report)
+    watch(Exchange { report, reply, best: keeper.best else panic("there has been a report") })
+    reply
+  })
+}
+
+fn send(report: Report) -> Reply {
+  mailbox.call(BestKeeper, report) catch _ { fail Interrupted {} }
+}
+
+fn run_chain(number: Int, lineup: Frozen<Lineup>, plan: Plan) {
+  var chain = Chain.new(lineup, random.stream(plan.seed, number))
+  for round in 0..plan.rounds {
+    // Tasks share one core, so the annealing itself goes to a helper thread.
+    progress = F64(round + 1) / F64(plan.rounds)
+    chain = cores.compute(() => after_round(chain, plan.moves_per_round, progress))
+      else fail Interrupted {}
+    if send(Report { chain: number, order: copy chain.best }) is :restart(order) {
+      chain.restart(order)
+    }
+  }
+}
+
+fn after_round(take chain: Chain, moves: Size, progress: F64) -> Chain {
+  chain.anneal(moves, progress)
+  chain
+}

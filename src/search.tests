@@ -1,0 +1,103 @@
+import concurrency_check { Timing }
+import sim
+import ./costs
+import ./keeper_model { Model }
+import ./samples { random_lineup, ranked_orders }
+
+const small_plan = Plan { chains: 3, rounds: 8, patience: 2, seed: 1, moves_per_round: 4 }
+
+// Everything that the best-keeper has done, for `always` to read while the search goes on.
+shared port Seen = History { add, exchanges }
+
+type History { all: List<Exchange> = [] }
+
+fn History.add(edit self, exchange: Exchange) { @all.push(exchange) }
+fn History.exchanges(self) -> List<Exchange> { @all }
+
+with Seen = History {}
+
+fn has_kept_cost_never_risen() -> Bool {
+  Seen.exchanges().map(exchange => exchange.best.order.cost).reversed().is_sorted()
+}
+
+fn is_kept_cost_true() -> Bool {
+  Seen.exchanges().last() is not some(latest)
+    or latest.best.order.cost == costs.total(latest.best.order.songs)
+}
+
+test "however the chains interleave, the kept cost is true and never rises" {
+  best = always(
+    () => has_kept_cost_never_risen() and is_kept_cost_true(),
+    () => simulate(() => find_best(random_lineup(9), small_plan, exchange => Seen.add(exchange))),
+  )
+
+  reports = Seen.exchanges().map(exchange => exchange.report)
+  for chain in 1..=3 { expect reports.count(report => report.chain == chain) == 8 }
+  expect best == reports.sorted_by(report => report.order.cost)[0]
+}
+
+test "a restarted chain goes on from the order that it was handed" {
+  // With no moves, a chain's order can only change by a restart.
+  plan = Plan { ..small_plan, moves_per_round: 0 }
+  best = simulate(() => find_best(random_lineup(9), plan, exchange => Seen.add(exchange)))
+
+  var first_orders = List<Text>()
+  for chain in 1..=3 {
+    own = Seen.exchanges().filter(exchange => exchange.report.chain == chain)
+    first_orders.push_unique(samples.titles(own[0].report.order.songs))
+    expect own.count(exchange => exchange.reply is :restart(_)) == 3
+    for at in 1..own.size {
+      held = if own[at - 1].reply is :restart(order) { order } else { own[at - 1].report.order }
+      expect own[at].report.order == held
+    }
+  }
+
+  expect first_orders.size == 3
+  expect Seen.exchanges().any(exchange => exchange.report == best)
+}
+
+test "a canceled search fails, and doesn't pass off its best so far as the answer" {
+  expect tasks.limit_waits(
+    0s,
+    () => find_best(random_lineup(9), small_plan, _ => {}),
+  ) fails Interrupted {}
+}
+
+type OneOrTwo = Int where 1 <= it <= 2
+type Rank = Int where 0 <= it <= 3
+type Script = List<Rank> where it.size <= 6
+
+test "reports at once get the replies of some order of one at a time" (
+  patience: OneOrTwo,
+  scripts: [Script; 3],
+) {
+  orders = ranked_orders()
+  pace = Timing { gaps: [0s, 0s, 1ms, 5ms] }
+  var keeper = Keeper.new(orders[0].lineup, patience)
+  with BestKeeper = mailbox.new() {
+    (_, calls_by_chain) = tasks.all(
+      () => serve(edit keeper, _ => {}),
+      () => {
+        made = tasks.map_index(3, index => scripts[index].map(rank => {
+          report = Report { chain: index + 1, order: orders[rank] }
+          concurrency_check.call(report, pace, sent => send(sent) catch _ {
+            panic("no reply came")
+          })
+        }))
+
+        BestKeeper.close()
+        made
+      },
+    )
+
+    calls = concurrency_check.merge(calls_by_chain)
+    expect calls.all(call => call.result is not none)
+    violation = concurrency_check.find_violation(
+      Model { patience },
+      calls,
+      (edit model, call) => call.result == model.receive(call.request),
+    )
+    expect violation is none
+    expect keeper.best?.order.cost == calls.map(call => call.request.order.cost).min()
+  }
+}
