@@ -1,0 +1,32 @@
+import random
+import ./order { Order }
+import ./samples { lineup_of, song }
+
+fn found_by_chain_2(set: [Song]) -> Report {
+  var rng = random.new(0)
+  Report { chain: 2, order: Order.shuffled(lineup_of(set), edit rng) }
+}
+
+test "the sheet has the order, each transition's cost and the chain" {
+  best =
+    found_by_chain_2([song("Déjà Vu", "C", 120), song("Two", "Bm", 105), song("End", "D", 125)])
+  expect render(best, [song("Epic", seconds: 4000)]) == """
+    #  Title    Key  BPM  Length  Cost  = key  + tempo  + energy
+    1  Déjà Vu  C    120    3:00
+    2  Two      Bm   105    3:00    93     40       23        30
+    3  End      D    125    3:00    40      0       40         0
+
+    Total cost: 133
+    Length: 9:00 of 9:00
+    Found by: chain 2
+
+    Left out for lack of time:
+      Epic (1:06:40)
+
+    """
+}
+
+test "a title can't send escapes to the terminal" {
+  sheet = render(found_by_chain_2([song("a\u{1b}[2J"), song("b")]), [song("c\u{1b}[2J")])
+  expect not sheet.contains("\u{1b}")
+}
