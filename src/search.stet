@@ -23,10 +23,12 @@ pub data Plan {
 // The search was canceled before all of its chains had finished.
 pub data Interrupted {}
 
+// A report, the best-keeper's reply, and what it has kept once it has replied.
+pub data Exchange { report: Report, reply: Reply, best: Report, is_new_best: Bool }
+
 shared port BestKeeper = mailbox.Mailbox<Report, Reply>
 
-// Returns the best order that any chain found. `watch` is told of each reply as it's made, along
-// with the report that it answers and the best so far.
+// Returns the best order that any chain found. `watch` is told of each exchange as it happens.
 pub fn find_best(lineup: Frozen<Lineup>, plan: Plan, watch: fn(Exchange)) -> Report {
   claim if succeeds { result.order.lineup == lineup }
 
@@ -44,13 +46,13 @@ pub fn find_best(lineup: Frozen<Lineup>, plan: Plan, watch: fn(Exchange)) -> Rep
   keeper.best else panic("every chain has reported")
 }
 
-pub data Exchange { report: Report, reply: Reply, best: Report }
-
 // Answers reports, one at a time, until the mailbox is closed.
 fn serve(edit keeper: Keeper, watch: fn(Exchange)) {
   mailbox.serve(BestKeeper, report => {
+    cost_before = keeper.best?.order.cost
     reply = keeper.receive(report)
-    watch(Exchange { report, reply, best: keeper.best else panic("there has been a report") })
+    best = keeper.best else panic("there has been a report")
+    watch(Exchange { report, reply, best, is_new_best: cost_before != best.order.cost })
     reply
   })
 }
