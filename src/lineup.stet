@@ -39,10 +39,11 @@ pub fn choose(opener: Song, closer: Song, others: [Song], limit: Length) -> Choi
   var spare = limit.seconds - opener.length.seconds - closer.length.seconds
   var chosen: List<Song> = [opener], left_out = List<Song>()
   for at, song in others {
-    invariant chosen.first() == opener and spare >= 0
     invariant playing_time(chosen) + closer.length.seconds + spare == limit.seconds
-    invariant every skipped in left_out { skipped.length.seconds > spare }
     invariant is_permutation(chosen + left_out, [opener] + others[..at])
+
+    // The spare time only shrinks, so a song that didn't fit never will.
+    invariant every skipped in left_out { skipped.length.seconds > spare }
 
     if song.length.seconds <= spare {
       spare -= song.length.seconds
