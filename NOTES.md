@@ -22,3 +22,16 @@
 6. A chain is handed the current best order when it has gone too long without improving, and only
    then.
 7. The chain that's named is the one that first reported the printed order.
+
+## Other rules that a user would notice
+- Titles are compared without regard to case or surrounding spaces. Two songs can't share one, and
+  the opener can't also be the closer, so a reprise needs a title of its own.
+- Columns may come in any order and any case. Other columns and empty rows are ignored.
+- A key's letter must be a capital, since charts disagree on what "a" means. ♯ and ♭ are accepted,
+  and two spellings of one key, such as F# and Gb, are 0 steps apart.
+- A tempo is from 1 to 10,000. A length or a limit is m:ss or h:mm:ss, and at least a second. A bare
+  number is refused, since it could be minutes or seconds.
+- A set may fill its limit exactly. No time is counted between songs.
+- A chain improves by beating its own best, even if other chains are ahead. After a restart it has
+  to beat the order that it was handed, and its count of stalled reports starts again.
+- The chain that holds the best order is restarted like any other, from that order.
