@@ -7,6 +7,7 @@ import ./order { Move, Order }
 const final_temperature = 0.5
 
 pub type Chain {
+  pub readonly lineup: Frozen<Lineup>,
   pub readonly current: Order,
   pub readonly best: Order,
   first_temperature: F64,
@@ -15,13 +16,19 @@ pub type Chain {
   claim @best.cost <= @current.cost
   claim every method { @best.cost <= old @best.cost }
 
+  // A chain only ever holds orders of the lineup that it was made for.
+  claim @current.lineup == @lineup and @best.lineup == @lineup
+  claim every method { @lineup == old @lineup }
+
 pub fn Chain.new(lineup: Frozen<Lineup>, take rng: Rng) -> Chain {
+  claim result.lineup == lineup
+
   start = Order.shuffled(lineup, edit rng)
 
   // Scale the heat to the songs, by what a transition costs in a random order.
   typical_cost = F64(start.cost) / F64(start.songs.size - 1)
   first_temperature = max(typical_cost / 4.0, final_temperature)
-  Chain { current: start, best: start, first_temperature, rng }
+  Chain { lineup, current: start, best: start, first_temperature, rng }
 }
 
 // Tries so many moves. `progress` is how much of the search is over, from 0 to 1.
@@ -44,6 +51,8 @@ fn tolerated_rise(temperature: F64, edit rng: Rng) -> Int {
 
 // Goes on from this order. The chain keeps its own random numbers, so it takes a path of its own.
 pub fn Chain.restart(edit self, order: Order) {
+  // The order comes out of the mailbox, where a proof can't follow it, so this is checked.
+  require order.lineup == @lineup
   claim @current == order
 
   @current = order

@@ -19,6 +19,7 @@ pub type Keeper {
   standings: Map<Int, Standing> = Map(),
 }
   claim if @best is some(kept) { kept.order.lineup == @lineup }
+  claim every method { @lineup == old @lineup }
 
   // The kept best cost never rises.
   claim every method {
@@ -36,6 +37,7 @@ spec fn Keeper.is_due_a_restart(self, report: Report) -> Bool {
 }
 
 pub fn Keeper.receive(edit self, report: Report) -> Reply {
+  // The report comes out of the mailbox, where a proof can't follow it, so this is checked.
   require report.order.lineup == @lineup
 
   // A cheaper order is always kept, and a tie stays with the chain that reported it first.

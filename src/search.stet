@@ -32,6 +32,12 @@ shared port BestKeeper = mailbox.Mailbox<Report, Reply>
 pub fn find_best(lineup: Frozen<Lineup>, plan: Plan, watch: fn(Exchange)) -> Report {
   claim if succeeds { result.order.lineup == lineup }
 
+  // Every order that a chain holds or reports is an order of this run's songs.
+  claim before after_round(chain, _, _) { chain.lineup == lineup }
+  claim before send(report) {
+    report.order.lineup == lineup and 1 <= report.chain <= plan.chains
+  }
+
   var keeper = Keeper.new(lineup, plan.patience)
   with BestKeeper = mailbox.new() {
     _ = tasks.all(
@@ -62,8 +68,12 @@ fn send(report: Report) -> Reply {
 }
 
 fn run_chain(number: Int, lineup: Frozen<Lineup>, plan: Plan) {
+  claim before send(report) { report.chain == number and report.order.lineup == lineup }
+
   var chain = Chain.new(lineup, random.stream(plan.seed, number))
   for round in 0..plan.rounds {
+    invariant chain.lineup == lineup
+
     // Tasks share one core, so the annealing itself goes to a helper thread.
     progress = F64(round + 1) / F64(plan.rounds)
     chain = cores.compute(() => after_round(chain, plan.moves_per_round, progress))
@@ -75,6 +85,8 @@ fn run_chain(number: Int, lineup: Frozen<Lineup>, plan: Plan) {
 }
 
 fn after_round(take chain: Chain, moves: Size, progress: F64) -> Chain {
+  claim result.lineup == old chain.lineup
+
   chain.anneal(moves, progress)
   chain
 }

@@ -56,6 +56,16 @@ test "a restarted chain goes on from the order that it was handed" {
   expect Seen.exchanges().any(exchange => exchange.report == best)
 }
 
+test "a chain reports its best order so far, and not the one that it has wandered to" {
+  plan = Plan { ..small_plan, rounds: 40, patience: 5, moves_per_round: 20 }
+  _ = find_best(random_lineup(9), plan, exchange => Seen.add(exchange))
+  for chain in 1..=3 {
+    own = Seen.exchanges().filter(exchange => exchange.report.chain == chain)
+    reported = own.map(exchange => exchange.report.order.cost)
+    expect reported.reversed().is_sorted() and reported[39] < reported[0]
+  }
+}
+
 test "a canceled search fails, and doesn't pass off its best so far as the answer" {
   expect tasks.limit_waits(
     0s,
