@@ -9,6 +9,22 @@ pub type Lineup { pub readonly songs: List<Song>, pub readonly limit: Length }
 
 pub spec fn playing_time(songs: [Song]) -> Int { songs.sum(song => song.length.seconds) }
 
+// The songs that get a place in this much time, when each has its turn from the top of the list.
+pub spec fn preferred(songs: [Song], seconds: Int) -> [Song] {
+  lowest = songs.last() else return []
+  above = preferred(songs[..songs.size - 1], seconds)
+  if playing_time(above) + lowest.length.seconds <= seconds { above + [lowest] } else { above }
+}
+
+pub spec fn time_between(opener: Song, closer: Song, limit: Length) -> Int {
+  limit.seconds - opener.length.seconds - closer.length.seconds
+}
+
+// How much of the set's time goes to these songs.
+spec fn time_given_to(songs: [Song], set: [Song]) -> Int {
+  songs.sum(song => if set.has(song) { song.length.seconds } else { 0 })
+}
+
 pub data Choice { lineup: Lineup, left_out: List<Song> }
 
 // The opener and the closer alone run over the limit.
@@ -34,6 +50,20 @@ pub fn choose(opener: Song, closer: Song, others: [Song], limit: Length) -> Choi
     }
   }
 
+  claim if succeeds {
+    result.lineup.songs
+      == [opener] + preferred(others, time_between(opener, closer, limit)) + [closer]
+  }
+
+  // No song loses its place to one that's listed below it: those above had already used the time.
+  claim if succeeds {
+    every at, song in others {
+      result.lineup.songs.has(song)
+        or time_given_to(others[..at], result.lineup.songs) + song.length.seconds
+          > time_between(opener, closer, limit)
+    }
+  }
+
   if opener.length.seconds > limit.seconds - closer.length.seconds { fail PinsTooLong {} }
 
   var spare = limit.seconds - opener.length.seconds - closer.length.seconds
@@ -41,6 +71,7 @@ pub fn choose(opener: Song, closer: Song, others: [Song], limit: Length) -> Choi
   for at, song in others {
     invariant playing_time(chosen) + closer.length.seconds + spare == limit.seconds
     invariant is_permutation(chosen + left_out, [opener] + others[..at])
+    invariant chosen == [opener] + preferred(others[..at], time_between(opener, closer, limit))
 
     // The spare time only shrinks, so a song that didn't fit never will.
     invariant every skipped in left_out { skipped.length.seconds > spare }
@@ -54,5 +85,18 @@ pub fn choose(opener: Song, closer: Song, others: [Song], limit: Length) -> Choi
   }
 
   chosen.push(closer)
+  proof only_higher_songs_displace(others, time_between(opener, closer, limit), chosen)
   Choice { lineup: Lineup { songs: chosen, limit }, left_out }
+}
+
+proof fn only_higher_songs_displace(songs: [Song], seconds: Int, set: [Song]) {
+  require every song in preferred(songs, seconds) { set.has(song) }
+  claim playing_time(preferred(songs, seconds)) <= time_given_to(songs, set)
+  claim every at, song in songs {
+    set.has(song) or time_given_to(songs[..at], set) + song.length.seconds > seconds
+  }
+
+  if songs.size > 0 {
+    only_higher_songs_displace(songs[..songs.size - 1], seconds, set)
+  }
 }
