@@ -4,10 +4,10 @@ import io
 import system
 import ./keeper { Patience }
 import ./lengths { Length }
-import ./lineup { Choice }
+import ./lineup { Choice, preferred, time_between }
 import ./search { ChainCount, Exchange, Plan, Rounds }
 import ./sheet
-import ./songs { Song }
+import ./songs { Song, has_no_repeats, has_title }
 
 // Orders a set so that each song flows into the next. FILE is CSV with the columns title, key,
 // tempo and length. If the songs don't all fit, those nearer the top are chosen first.
@@ -45,14 +45,55 @@ fn find_pin(listed: [Song], role: Str, title: Str) -> Song {
   listed[at]
 }
 
+// Whether the options name these two songs as the pins, and the limit has room for both.
+spec fn are_pins(opener: Song, closer: Song, options: Options) -> Bool {
+  has_title(opener, options.opener)
+    and has_title(closer, options.closer)
+    and opener != closer
+    and time_between(opener, closer, options.limit) >= 0
+}
+
 fn choose_songs(listed: [Song], options: Options) -> Choice {
+  proved require has_no_repeats(listed)
+
+  // Pins that can be honored are never refused.
+  claim if fails {
+    every opener in listed {
+      every closer in listed { not are_pins(opener, closer, options) }
+    }
+  }
+
+  // The set has the leader's pins and limit, and the rest of it is chosen from the top of the list.
+  claim if succeeds {
+    set = result.lineup.songs
+    opener = set[0]
+    closer = set[set.size - 1]
+    others = listed.filter(song => song != opener and song != closer)
+    are_pins(opener, closer, options)
+      and result.lineup.limit == options.limit
+      and set
+        == [opener] + preferred(others, time_between(opener, closer, options.limit)) + [closer]
+  }
+
+  // Each listed song is either played or left out, and no title is played twice.
+  claim if succeeds {
+    is_permutation(result.lineup.songs + result.left_out, listed)
+  }
+
+  claim if succeeds { has_no_repeats(result.lineup.songs + result.left_out) }
+
   opener = find_pin(listed, "opener", options.opener)
   closer = find_pin(listed, "closer", options.closer)
+  proof songs.title_names_one_song(listed, opener)
+  proof songs.title_names_one_song(listed, closer)
   if opener == closer {
     fail Failure.bad_input("the opener and the closer are the same song")
   }
 
   others = listed.filter(song => song != opener and song != closer)
+  proof songs.listed_once(listed, opener)
+  proof songs.listed_once(listed, closer)
+  prove is_permutation([opener] + others + [closer], listed)
   lineup.choose(opener, closer, others, options.limit) catch _ {
     fail Failure.bad_input(
       "the opener ({opener.length}) and the closer ({closer.length}) don't fit in {options.limit}"
@@ -61,6 +102,14 @@ fn choose_songs(listed: [Song], options: Options) -> Choice {
 }
 
 fn run(options: Options) {
+  // The sheet is of the songs that were chosen from this list, with these options.
+  claim before choose_songs(listed, given) { read_songs returned listed and given == options }
+  claim before sheet.render(best, left_out) {
+    last choose_songs returned choice
+      and best.order.lineup == choice.lineup
+      and left_out == choice.left_out
+  }
+
   choice = choose_songs(read_songs(options.file), options)
   plan = Plan {
     chains: options.chains,

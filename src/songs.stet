@@ -31,8 +31,18 @@ pub ListError is Shown {
 
 const columns: List<Text> = ["title", "key", "tempo", "length"]
 
+pub spec fn has_title(song: Song, title: Str) -> Bool {
+  unicode.name_key(song.title) == unicode.name_key(title)
+}
+
+pub spec fn has_no_repeats(songs: [Song]) -> Bool {
+  songs.all_distinct(song => unicode.name_key(song.title))
+}
+
 // Returns the songs in the order that they're listed.
 pub fn parse_list(text: Str) -> List<Song> {
+  claim if succeeds { has_no_repeats(result) }
+
   parse_rows(text) catch csv.ParseError(error) { fail ListError.bad_csv(error) }
 }
 
@@ -45,6 +55,9 @@ fn parse_rows(text: Str) -> List<Song> {
 
   var songs = List<Song>(), titles = Set<Text>()
   while rows.next() {
+    invariant has_no_repeats(songs)
+    invariant every song in songs { titles.has(unicode.name_key(song.title)) }
+
     // A spreadsheet saves an empty row as a line of commas.
     if rows.row.all(cell => cell.is_blank()) { continue }
     song = parse_song(rows) catch mistake { fail ListError.bad_song(rows.line, mistake) }
@@ -74,6 +87,24 @@ fn cell(rows: csv.Reader, column: Str) -> Text {
 
 // Returns the position of the song with this title, in upper or lower case.
 pub fn find(songs: [Song], title: Str) -> Size? {
+  claim if result is some(at) {
+    at < songs.size and has_title(songs[at], title)
+  } else {
+    every song in songs { not has_title(song, title) }
+  }
+
   wanted = unicode.name_key(title)
   songs.find_where(song => unicode.name_key(song.title) == wanted)
+}
+
+pub proof fn listed_once(songs: [Song], song: Song) {
+  require has_no_repeats(songs)
+  claim songs.count_of(song) == if songs.has(song) { 1 } else { 0 }
+
+  if songs.size > 0 { listed_once(songs[..songs.size - 1], song) }
+}
+
+pub proof fn title_names_one_song(songs: [Song], song: Song) {
+  require has_no_repeats(songs), songs.has(song)
+  claim every other in songs { other == song or not has_title(other, song.title) }
 }

@@ -29,7 +29,9 @@ check() {
       next
     }
     { sub(/^ +/, "") }
-    $1 ~ /^[0-9]+$/ { order[++size] = $2; printed[size] = $6; played += seconds[$2]; seen[$2]++ }
+    $1 ~ /^[0-9]+$/ {
+      order[++size] = $2; printed[size] = $6; played += seconds[$2]; seen[$2]++; is_played[$2] = 1
+    }
     $1 ~ /^s[0-9]+$/ {
       seen[$1]++
       if (played + seconds[$1] <= limit) fail("there was time for " $1)
@@ -40,6 +42,13 @@ check() {
       for (i = 1; i <= count; i++) if (seen["s" i] != 1) fail("s" i " is not there exactly once")
       if (order[1] != "s7" || order[size] != "s3") fail("a pin has moved")
       if (played > limit) fail("the set is too long")
+      spare = limit - seconds["s7"] - seconds["s3"]
+      for (i = 1; i <= count; i++) {
+        if (i == 7 || i == 3) continue
+        fits = seconds["s" i] <= spare
+        if (fits != (("s" i) in is_played)) fail("s" i " was not given its turn from the top")
+        if (fits) spare -= seconds["s" i]
+      }
       for (i = 2; i <= size; i++) {
         steps = (place[key[order[i]]] - place[key[order[i - 1]]] + 12) % 12
         if (steps > 6) steps = 12 - steps
