@@ -26,7 +26,9 @@
 ## Other rules that a user would notice
 - Titles are compared without regard to case or surrounding spaces. Two songs can't share one, and
   the opener can't also be the closer, so a reprise needs a title of its own.
-- Columns may come in any order and any case. Other columns and empty rows are ignored.
+- Columns may come in any order and any case. Other columns and empty rows are ignored. A list is
+  refused if it names one of the four columns twice, or if a song's row and the header differ in
+  their number of cells.
 - A key's letter must be a capital, since charts disagree on what "a" means. ♯ and ♭ are accepted,
   and two spellings of one key, such as F# and Gb, are 0 steps apart.
 - A tempo is from 1 to 10,000. A length or a limit is m:ss or h:mm:ss, and at least a second. A bare

@@ -47,20 +47,20 @@ pub fn parse_list(text: Str) -> List<Song> {
 }
 
 fn parse_rows(text: Str) -> List<Song> {
-  var rows = csv.named_reader(text, ',')
-  rows.rename_columns(name => name.trim().lower_ascii())
-  for name in columns {
-    if not rows.names.has(name) { fail ListError.missing_column(name) }
-  }
+  // A named reader would refuse a short empty row, or two other columns with the same name.
+  var rows = csv.reader(text, ',')
+  names = read_header(edit rows)
 
   var songs = List<Song>(), titles = Set<Text>()
-  while rows.next() {
+  while next_filled_row(edit rows) {
     invariant has_no_repeats(songs)
     invariant every song in songs { titles.has(unicode.name_key(song.title)) }
 
-    // A spreadsheet saves an empty row as a line of commas.
-    if rows.row.all(cell => cell.is_blank()) { continue }
-    song = parse_song(rows) catch mistake { fail ListError.bad_song(rows.line, mistake) }
+    if rows.row.size != names.size {
+      fail csv.ParseError { line: rows.line, kind: :wrong_cell_count }
+    }
+
+    song = parse_song(names, rows.row) catch mistake { fail ListError.bad_song(rows.line, mistake) }
     if not titles.add(unicode.name_key(song.title)) {
       fail ListError.bad_song(rows.line, :repeated_title)
     }
@@ -71,18 +71,42 @@ fn parse_rows(text: Str) -> List<Song> {
   songs
 }
 
-fn parse_song(rows: csv.Reader) -> Song {
-  title = cell(rows, "title")
+// A spreadsheet saves an empty row as a line of commas.
+fn next_filled_row(edit rows: csv.Reader) -> Bool {
+  while rows.next() {
+    if rows.row.any(cell => not unicode.trim(cell).is_empty()) { return true }
+  }
+
+  false
+}
+
+// Returns the names of all the columns, in lower case.
+fn read_header(edit rows: csv.Reader) -> List<Text> {
+  if not next_filled_row(edit rows) { fail ListError.missing_column(columns[0]) }
+  names = rows.row.map(name => name.trim().lower_ascii())
+  for column in columns {
+    if not names.has(column) { fail ListError.missing_column(column) }
+    if names.count(name => name == column) > 1 {
+      fail csv.ParseError { line: rows.line, kind: :duplicate_column }
+    }
+  }
+
+  names
+}
+
+fn parse_song(names: [Text], row: [Text]) -> Song {
+  title = cell(names, row, "title")
   if title.is_empty() { fail Mistake.blank_title }
-  key = keys.parse(cell(rows, "key")) else fail Mistake.bad_key
-  beats = cell(rows, "tempo").parse_digits(10) else fail Mistake.bad_tempo
+  key = keys.parse(cell(names, row, "key")) else fail Mistake.bad_key
+  beats = cell(names, row, "tempo").parse_digits(10) else fail Mistake.bad_tempo
   tempo = Tempo.of(beats) else fail Mistake.bad_tempo
-  length = Length.read(cell(rows, "length")) else fail Mistake.bad_length
+  length = Length.read(cell(names, row, "length")) else fail Mistake.bad_length
   Song { title, key, tempo, length }
 }
 
-fn cell(rows: csv.Reader, column: Str) -> Text {
-  unicode.trim(rows.get(column) else panic("the header was checked for each column"))
+fn cell(names: [Text], row: [Text], column: Str) -> Text {
+  at = names.find_where(name => name == column) else panic("the header was checked for each column")
+  unicode.trim(row[at])
 }
 
 // Returns the position of the song with this title, in upper or lower case.

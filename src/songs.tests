@@ -1,3 +1,5 @@
+import ./samples
+
 const header = "title,key,tempo,length\n"
 
 fn refusal(text: Str) -> Text {
@@ -17,6 +19,38 @@ test "columns are found by name, in a file that a spreadsheet saved" {
     },
   ]
 }
+
+test "an empty row is ignored, wherever it is and however many cells it has" {
+  empty = each("", "  ", "\u{a0}", ",", ",,,", " , ,,,,")
+  songs = parse_list("{empty}\n{header}{empty}\nOne,C,120,3:00\n{empty}\n")
+  expect songs == [samples.song("One")]
+  expect parse_list("{empty}\n{header}{empty}\nOne,H,120,3:00") fails :bad_song(4, :bad_key)
+}
+
+test "other columns may share a name, but one that's read may not" {
+  expect parse_list("note,title,key,tempo,length,note,Note\nx,One,C,120,3:00,y,z")
+    == [samples.song("One")]
+  expect refusal("title,key,tempo,length,Key\nOne,C,120,3:00,D")
+    == "two columns have the same name, on line 1"
+}
+
+test "a row with a cell too many is refused, since its cells may have shifted" {
+  expect refusal("{header}One,C,120,3:00,x")
+    == "a row has a different number of cells than the header, on line 2"
+}
+
+test "a list reads back as it's written, in its order" (drawn: List<(MusicalKey, Tempo, Length)>) {
+  var text = copy header, written = List<Song>()
+  for at, (key, tempo, length) in drawn {
+    title = "Song {drawn.size - at}"
+    text.add("{title},{key},{tempo},{length}\n")
+    written.push(Song { title, key, tempo, length })
+  }
+
+  expect parse_list(text) == written
+}
+
+expect parse_list("{header}Slow,C,1,3:00\nFast,C,10000,3:00").map(song => song.tempo) == [1, 10_000]
 
 test "a mistake is reported with its line" {
   good = "{header}One,C,120,3:00\n"
