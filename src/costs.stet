@@ -6,6 +6,34 @@ pub data Transition { key: Int, tempo: Int, energy: Int }
 
 pub fn Transition.total(self) -> Int { @key + @tempo + @energy }
 
+// The formula in README.md, for the transition into `songs[at]`.
+spec fn key_cost(songs: [Song], at: Int) -> Int {
+  require 1 <= at < songs.size
+
+  steps = keys.distance(songs[at - 1].key, songs[at].key)
+  10 * steps * steps
+}
+
+spec fn tempo_cost(songs: [Song], at: Int) -> Int {
+  require 1 <= at < songs.size
+
+  change = songs[at].tempo - songs[at - 1].tempo
+  (change * change).ceil_div(10)
+}
+
+spec fn energy_cost(songs: [Song], at: Int) -> Int {
+  require 1 <= at < songs.size
+
+  drop = max(songs[at - 1].tempo - songs[at].tempo, 0)
+  (4 * drop * at).ceil_div(songs.size - 1)
+}
+
+spec fn cost_into(songs: [Song], at: Int) -> Int {
+  require 1 <= at < songs.size
+
+  key_cost(songs, at) + tempo_cost(songs, at) + energy_cost(songs, at)
+}
+
 // The cost of going from `from` to `to` as transition `number` of `count`, counting from 1.
 pub fn transition(from: Song, to: Song, number: Int, count: Int) -> Transition {
   require 1 <= number <= count
@@ -27,12 +55,22 @@ pub fn transition(from: Song, to: Song, number: Int, count: Int) -> Transition {
 // The cost of the transition that leads into `songs[at]`.
 pub fn transition_into(songs: [Song], at: Int) -> Transition {
   require 1 <= at < songs.size
+  claim result.key == key_cost(songs, at)
+  claim result.tempo == tempo_cost(songs, at)
+  claim result.energy == energy_cost(songs, at)
 
   transition(songs[at - 1], songs[at], at, songs.size - 1)
 }
 
 pub fn total(songs: [Song]) -> Int {
+  claim result == range_list(1, max(songs.size, 1)).sum(at => cost_into(songs, at))
+
   var sum = 0
-  for at in 1..songs.size { sum += transition_into(songs, at).total() }
+  for at in 1..songs.size {
+    invariant sum == range_list(1, at).sum(done => cost_into(songs, done))
+
+    sum += transition_into(songs, at).total()
+  }
+
   sum
 }
