@@ -19,7 +19,10 @@ pub type Keeper {
   standings: Map<Int, Standing> = Map(),
 }
   claim if @best is some(kept) { kept.order.lineup == @lineup }
-  claim every method { @lineup == old @lineup }
+  claim every method { @lineup == old @lineup and @patience == old @patience }
+
+  // No chain is left stalled for longer than the patience.
+  claim every _, standing in @standings { 0 <= standing.stalled < @patience }
 
   // The kept best cost never rises.
   claim every method {
@@ -27,6 +30,8 @@ pub type Keeper {
   }
 
 pub fn Keeper.new(lineup: Frozen<Lineup>, patience: Patience) -> Keeper {
+  claim result.patience == patience and result.best is none and result.standings.is_empty()
+
   Keeper { lineup, patience }
 }
 
@@ -52,6 +57,22 @@ pub fn Keeper.receive(edit self, report: Report) -> Reply {
   // A restart hands over the kept order, so it never sets a chain back.
   claim if result is :restart(order) {
     @best is some(kept) and order == kept.order and order.cost <= report.order.cost
+  }
+
+  // The count goes up with each report that doesn't beat the chain's own best. It starts again
+  // when one does, or when the chain is handed an order, which is then the one to beat.
+  claim @standings.get(report.chain) is some(now)
+    and if result is :restart(order) {
+      now.cost == order.cost and now.stalled == 0
+    } else if (old @standings).get(report.chain) is some(was) and report.order.cost >= was.cost {
+      now.cost == was.cost and now.stalled == was.stalled + 1
+    } else {
+      now.cost == report.order.cost and now.stalled == 0
+    }
+
+  // One chain's reports never bring on another's restart, or put it off.
+  claim every other: Int {
+    other == report.chain or @standings.get(other) == (old @standings).get(other)
   }
 
   best = if @best is some(kept) and kept.order.cost <= report.order.cost { kept } else { report }
