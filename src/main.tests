@@ -62,6 +62,26 @@ test "a limit with room for only the pins gives a set of two" with scenarios {
   })
 }
 
+// Counts the restarts in a set of only the pins, where no chain can ever improve.
+fn restarts(options: Str) -> Int {
+  run_command("{pinned} --limit 6:45 -v {options}").stderr.count("restarts")
+}
+
+test "the search has the chains, rounds and patience that are asked for" with scenarios {
+  with_tool(() => {
+    expect restarts("--chains 3 --rounds 10 --patience 2") == 3 * 4
+    expect restarts("--chains 3 --rounds 11 --patience 2") == 3 * 5
+  })
+}
+
+test "by default it has 8 chains, 200 rounds and a patience of 20" with scenarios {
+  with_tool(() => {
+    expect restarts("--rounds 2 --patience 1") == 8
+    expect restarts("--chains 1 --patience 1") == 199
+    expect restarts("--chains 1 --rounds 20") == 0 and restarts("--chains 1 --rounds 21") == 1
+  })
+}
+
 test "pins that can't be honored are refused" with scenarios {
   with_tool(() => {
     expect run_command("{pinned} --limit 6:44")

@@ -56,6 +56,22 @@ test "a restarted chain goes on from the order that it was handed" {
   expect Seen.exchanges().any(exchange => exchange.report == best)
 }
 
+test "a whole search's replies and new bests are those of the model" {
+  plan = Plan { ..small_plan, rounds: 30, patience: each(1, 3, 7) }
+  best = find_best(random_lineup(9), plan, exchange => Seen.add(exchange))
+
+  var model = Model { patience: plan.patience }
+  for exchange in Seen.exchanges() {
+    before = model.best()
+    expect exchange.reply == model.receive(exchange.report)
+    expect exchange.best == model.best() and exchange.is_new_best == (model.best() != before)
+  }
+
+  expect best == model.best()
+  expect Seen.exchanges().count(exchange => exchange.is_new_best) > 1
+  expect Seen.exchanges().any(exchange => exchange.reply is :restart(_))
+}
+
 test "a chain reports its best order so far, and not the one that it has wandered to" {
   plan = Plan { ..small_plan, rounds: 40, patience: 5, moves_per_round: 20 }
   _ = find_best(random_lineup(9), plan, exchange => Seen.add(exchange))
@@ -70,6 +86,14 @@ test "a canceled search fails, and doesn't pass off its best so far as the answe
   expect tasks.limit_waits(
     0s,
     () => find_best(random_lineup(9), small_plan, _ => {}),
+  ) fails Interrupted {}
+}
+
+test "a search that's canceled while chains wait for their replies fails too" {
+  // Each of the 24 replies takes a second.
+  expect tasks.limit_waits(
+    each(500ms, 10.5s, 22.5s),
+    () => find_best(random_lineup(9), small_plan, _ => { _ = tasks.sleep(1s) }),
   ) fails Interrupted {}
 }
 

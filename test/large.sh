@@ -72,3 +72,20 @@ check 200 600 --chains 1 --rounds 10 --seed 5
 mv sheet first_sheet
 check 200 600 --chains 1 --rounds 10 --seed 5
 cmp sheet first_sheet
+
+# Another seed searches differently, and so does each run that isn't given one.
+check 200 600 --chains 1 --rounds 10 --seed 6
+if cmp -s sheet first_sheet; then echo "two seeds gave the same order"; exit 1; fi
+check 200 600 --chains 1 --rounds 10
+mv sheet first_sheet
+check 200 600 --chains 1 --rounds 10
+if cmp -s sheet first_sheet; then echo "two runs with no seed gave the same order"; exit 1; fi
+
+# On real threads, each new best is cheaper than the last, and the sheet names the last of them.
+check 100 600 --rounds 30 --patience 2 --verbose 2> log
+grep found log > bests
+[ "$(wc -l < bests)" -gt 1 ]
+cut -d ' ' -f 5 bests | sort -c -n -r -u
+named=$(sed -n 's/^Found by: //p' sheet)
+total=$(sed -n 's/^Total cost: //p' sheet)
+[ "$(tail -n 1 bests)" = "$named found cost $total" ] || { cat bests sheet; exit 1; }

@@ -30,3 +30,11 @@ code=0
 [ "$code" = 2 ]
 [ ! -s out ]
 grep -qF "don't fit in 5:59" err
+
+# A sheet that couldn't be written isn't passed off as a success. Only some systems have /dev/full.
+if [ -c /dev/full ]; then
+  code=0
+  "$PROGRAM" songs.csv --opener a --closer l --limit 36:00 --rounds 1 > /dev/full 2> err || code=$?
+  [ "$code" = 3 ]
+  grep -qF 'the output is incomplete' err
+fi
