@@ -39,6 +39,18 @@ test "a hot chain wanders, but remembers its best order" {
   expect chain.current.cost > settled + 100 and chain.best.cost <= settled
 }
 
+test "a chain's best is the cheapest order that it passed through, even in the middle of a round" {
+  var chain = Chain.new(random_lineup(12), random.new(each(0..5)))
+  var watched = copy chain, lowest = chain.current.cost
+  for _ in 0..300 {
+    watched.anneal(1, 0.0)
+    lowest = min(lowest, watched.current.cost)
+  }
+
+  chain.anneal(300, 0.0)
+  expect chain.current == watched.current and chain.best.cost == lowest
+}
+
 test "songs that are all alike cost nothing" {
   expect annealed(lineup_of(List.filled_by(6, at => song("{at}"))), 1).best.cost == 0
 }
