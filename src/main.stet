@@ -84,15 +84,25 @@ fn choose_songs(listed: [Song], options: Options) -> Choice {
 
   opener = find_pin(listed, "opener", options.opener)
   closer = find_pin(listed, "closer", options.closer)
-  proof songs.title_names_one_song(listed, opener)
-  proof songs.title_names_one_song(listed, closer)
+
+  // No other songs could have been meant, so the refusals below are fair.
+  proof {
+    songs.title_names_one_song(listed, opener)
+    songs.title_names_one_song(listed, closer)
+  }
+
   if opener == closer {
     fail Failure.bad_input("the opener and the closer are the same song")
   }
 
   others = listed.filter(song => song != opener and song != closer)
-  proof songs.listed_once(listed, opener)
-  proof songs.listed_once(listed, closer)
+
+  // Each pin is listed once, so the filter drops nothing else.
+  proof {
+    songs.listed_once(listed, opener)
+    songs.listed_once(listed, closer)
+  }
+
   prove is_permutation([opener] + others + [closer], listed)
   lineup.choose(opener, closer, others, options.limit) catch _ {
     fail Failure.bad_input(
