@@ -55,23 +55,42 @@ promise to find it.
   transitions is 3/6 of the way.
 
 ## What's proved, and what's only tested
+The proofs are about calls that return. They don't rule out a panic, or say that a search ends.
+
 Proved:
-- Every order that a chain holds or reports has exactly the chosen songs, with the opener first, the
-  closer last, and a length within the limit. That a report is about this run's songs is checked on
-  every report.
-- Choosing loses no song and repeats none, leaves out none that there's still time for, and is
-  refused only if the opener and the closer alone don't fit.
+- A list that's accepted has no title twice. Titles are compared by the library's `name_key`, which
+  the claims take on trust.
+- From the songs that were read, the set has the opener and the closer that you named, and each other
+  song, from the top, that still fits your limit. No song loses its place to one below it, none is
+  left out that there's still time for, and each is either played or left out, just once. Pins are
+  refused only if one isn't listed, they're the same song, or the two alone don't fit.
+- Every order that a chain holds or reports, and the one that the sheet is made from, has exactly
+  this run's chosen songs, with the opener first, the closer last, and a length within the limit.
+  This relies on the two checks below.
 - The distance between two keys is the fewest fifths from one to the other, from 0 to 6, with a minor
   key counted as its relative major.
-- The kept best cost never rises, and always equals the cost of the kept order worked out from
-  scratch. A cheaper report is always kept, and a tie stays with the chain that reported it first.
-- A restart hands over the kept order, which is never worse than the one that the chain reported.
+- Each transition's cost follows the formula above, and every order's cost, the kept one's included,
+  is the sum of its transitions worked out from scratch.
+- No report makes the kept best cost rise. A cheaper report is always kept, a tie stays with the
+  chain that reported it first, and each chain reports under its own number.
+- The best-keeper replies with a restart just when a chain has made as many reports in a row as its
+  patience without improving, whatever the other chains report. The reply has the kept order, which
+  is never worse than the one that the chain reported.
+
+Checked at run time:
+- A proof can't follow an order through the mailbox. So each report, and each order that a chain is
+  handed, is checked on arrival to be of this run's songs, and the program panics if it isn't. That
+  only such orders are put in is proved.
 
 Only tested:
-- Reading the list, finding the pins by title, preferring the songs at the top, and the printed sheet.
-- That costs follow the formula above.
-- Counting the reports for which a chain has stalled, against a plain model, and that a restarted
-  chain goes on from the order that it's handed.
-- That reports made at the same time get the replies of some order of one at a time, and that the
-  kept cost stays true and never rises under simulated interleavings of the chains.
-- That the search finds good orders. On sets of up to eight songs it's compared with trying them all.
+- Reading each song from the file, in the order listed, and the text of the printed sheet.
+- That `--chains`, `--rounds`, `--patience` and `--seed` reach the search, and the exit codes.
+- That a chain reports the best order that it has passed through, and that a restarted chain goes on
+  from the order that it's handed.
+- That one best-keeper answers every report, and that the search returns what it kept. Reports made
+  at the same time get the replies of some order of one at a time, and the kept cost stays true and
+  never rises under simulated interleavings of the chains.
+- That the search finds good orders. On sets of up to eight songs, a chain is compared with trying
+  them all. On the forty of examples/songs.csv, the built program has to reach 700, the lowest cost
+  known, in four runs of five, and come within 5% of it in every run (test/quality.sh). How good the
+  orders of longer lists are isn't checked.
