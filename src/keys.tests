@@ -34,6 +34,7 @@ test "a key may be written out" {
   expect key("B♭ Minor") == key("Bbm")
   expect key("F♯maj") == key("F#")
   expect key("A min") == key("Am")
+  expect parse("B♭\u{a0}minor") == key("Bbm")
 }
 
 expect parse(each("", "H", "a", "AM", "C##", "Cm7", "m", "D dorian")) is none

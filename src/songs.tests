@@ -27,6 +27,18 @@ test "an empty row is ignored, wherever it is and however many cells it has" {
   expect parse_list("{empty}\n{header}{empty}\nOne,H,120,3:00") fails :bad_song(4, :bad_key)
 }
 
+test "a space of any kind may surround a column's name or a cell, or come inside a key" {
+  space = each(" ", "\t", "\u{a0}", "\u{202f}", "\u{3000}")
+  list = "title,key,tempo,length\nOne,Bb minor,120,3:00"
+  spaced = list.replace(" ", space).replace(",", "{space},{space}")
+  expect parse_list(spaced) == [samples.song("One", "Bbm")]
+}
+
+test "a space doesn't hide that a column is named twice" {
+  expect refusal("title,key,tempo,length,key\u{a0}\nOne,C,120,3:00,D")
+    == "two columns have the same name, on line 1"
+}
+
 test "other columns may share a name, but one that's read may not" {
   expect parse_list("note,title,key,tempo,length,note,Note\nx,One,C,120,3:00,y,z")
     == [samples.song("One")]
