@@ -1,4 +1,5 @@
 // Musical keys, and how far apart they are on the circle of fifths.
+import unicode
 
 // `fifths` is how many fifths above C a note is, and `semitones` how many semitones. The code
 // counts in fifths and its claims count in semitones, so each column checks the other.
@@ -61,7 +62,9 @@ pub fn parse(text: Str) -> MusicalKey? {
   for letter in Letter.all {
     for accidental in Accidental.all {
       suffix = spelled.strip_prefix("{letter.symbol}{accidental.symbol}") else continue
-      if parse_mode(suffix.trim()) is some(mode) { return MusicalKey { letter, accidental, mode } }
+      if parse_mode(unicode.trim(suffix)) is some(mode) {
+        return MusicalKey { letter, accidental, mode }
+      }
     }
   }
 

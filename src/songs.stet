@@ -83,7 +83,7 @@ fn next_filled_row(edit rows: csv.Reader) -> Bool {
 // Returns the names of all the columns, in lower case.
 fn read_header(edit rows: csv.Reader) -> List<Text> {
   if not next_filled_row(edit rows) { fail ListError.missing_column(columns[0]) }
-  names = rows.row.map(name => name.trim().lower_ascii())
+  names = rows.row.map(name => unicode.trim(name).lower_ascii())
   for column in columns {
     if not names.has(column) { fail ListError.missing_column(column) }
     if names.count(name => name == column) > 1 {
