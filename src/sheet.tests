@@ -30,3 +30,10 @@ test "a title can't send escapes to the terminal" {
   sheet = render(found_by_chain_2([song("a\u{1b}[2J"), song("b")]), [song("c\u{1b}[2J")])
   expect not sheet.contains("\u{1b}")
 }
+
+test "a title reads the same whether it's played or left out" {
+  // Text that's copied from a right-to-left document often has one of these invisible marks.
+  marked = song("{each("\u{200e}", "\u{200f}", "\u{61c}")}שלום")
+  expect render(found_by_chain_2([marked, song("b")]), []).contains("\n1  שלום  ")
+  expect render(found_by_chain_2([song("a"), song("b")]), [marked]).ends_with("\n  שלום (3:00)\n")
+}
