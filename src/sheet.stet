@@ -1,5 +1,4 @@
 // The set list as it's printed.
-import printf
 import unicode
 import ./costs
 import ./keeper { Report }
@@ -32,10 +31,9 @@ pub fn render(best: Report, left_out: [Song]) -> Text {
   sheet.add("Length: {played} of {best.order.lineup.limit}\n")
   sheet.add("Found by: chain {best.chain}\n")
   if not left_out.is_empty() { sheet.add("\nLeft out for lack of time:\n") }
-  for song in left_out {
-    sheet.add("  {printf.replace_control_chars(song.title)} ({song.length})\n")
-  }
 
+  // A table cleans these titles just as it does the set's. Its empty first column is the indent.
+  sheet.add(unicode.format_table(left_out.map(song => ["", "{song.title} ({song.length})"]), []))
   sheet
 }
 
