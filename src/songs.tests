@@ -81,6 +81,10 @@ test "a mistake is reported with its line" {
 expect refusal("") == `the first line must name a column "title"`
 expect refusal("title,key,length\n") == `the first line must name a column "tempo"`
 
+test "a missing column is reported on the header's line" {
+  expect refusal("\n,,\ntitle,key,length\n") == `line 3: the header must name a column "tempo"`
+}
+
 test "a title is found in any case" {
   songs = parse_list("{header}One,C,120,3:00\nÉté,G,90,2:00\n")
   expect find(songs, "éTÉ") == 1 and find(songs, "On") is none
