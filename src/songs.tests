@@ -85,6 +85,30 @@ test "a missing column is reported on the header's line" {
   expect refusal("\n,,\ntitle,key,length\n") == `line 3: the header must name a column "tempo"`
 }
 
+type Gap = Int where 0 <= it <= 5
+
+test "every refusal names the line to mend" (above_header: Gap, below_header: Gap) {
+  empty = each("\n", " ,,\r\n")
+  to_header = empty.repeat(above_header)
+  to_song = "{to_header}{header}\"Two\nLines\",C,120,3:00\n{empty.repeat(below_header)}"
+  (sound_lines, faulty_line) = each(
+    (to_header, "title,key,length"),
+    (to_header, "title,key,tempo,length,key"),
+    (to_header, "title,key,tempo,len\"gth"),
+    (to_song, ",C,120,3:00"),
+    (to_song, "\"two\nlines\",C,120,3:00"),
+    (to_song, "One,H,120,3:00"),
+    (to_song, "One,C,fast,3:00"),
+    (to_song, "One,C,120,3"),
+    (to_song, "One,C,120"),
+    (to_song, "\"One,C,120,3:00"),
+  )
+
+  message = refusal("{sound_lines}{faulty_line}\n{empty}")
+  named = message.words().filter_map(word => word.trim_suffix(":").to_int()).first()
+  expect named == sound_lines.count("\n") + 1
+}
+
 test "a title is found in any case" {
   songs = parse_list("{header}One,C,120,3:00\nÉté,G,90,2:00\n")
   expect find(songs, "éTÉ") == 1 and find(songs, "On") is none
