@@ -17,12 +17,15 @@ pub table Mistake | message: Str {
   bad_length      | "the length must be one such as 3:45"
 }
 
-pub type ListError = missing_column(Text) | bad_song(line: Int, Mistake) | bad_csv(csv.ParseError)
+pub type ListError =
+  | missing_column(line: Int, Text)
+  | bad_song(line: Int, Mistake)
+  | bad_csv(csv.ParseError)
 
 pub ListError is Shown {
   fn text(self) -> Text {
     match self {
-      :missing_column(name) => "the first line must name a column \"{name}\""
+      :missing_column(line, name) => "line {line}: the header must name a column \"{name}\""
       :bad_song(line, mistake) => "line {line}: {mistake.message}"
       :bad_csv(error) => "{error}"
     }
@@ -82,10 +85,10 @@ fn next_filled_row(edit rows: csv.Reader) -> Bool {
 
 // Returns the names of all the columns, in lower case.
 fn read_header(edit rows: csv.Reader) -> List<Text> {
-  if not next_filled_row(edit rows) { fail ListError.missing_column(columns[0]) }
+  if not next_filled_row(edit rows) { fail ListError.missing_column(1, columns[0]) }
   names = rows.row.map(name => unicode.trim(name).lower_ascii())
   for column in columns {
-    if not names.has(column) { fail ListError.missing_column(column) }
+    if not names.has(column) { fail ListError.missing_column(rows.line, column) }
     if names.count(name => name == column) > 1 {
       fail csv.ParseError { line: rows.line, kind: :duplicate_column }
     }

@@ -78,8 +78,8 @@ test "a mistake is reported with its line" {
     == "a row has a different number of cells than the header, on line 3"
 }
 
-expect refusal("") == `the first line must name a column "title"`
-expect refusal("title,key,length\n") == `the first line must name a column "tempo"`
+expect refusal("") == `line 1: the header must name a column "title"`
+expect refusal("title,key,length\n") == `line 1: the header must name a column "tempo"`
 
 test "a missing column is reported on the header's line" {
   expect refusal("\n,,\ntitle,key,length\n") == `line 3: the header must name a column "tempo"`
