@@ -38,10 +38,13 @@ opener, the closer, and each other song, from the top, that still fits the limit
 | Option | Default | Meaning |
 |-|-|-|
 | `--chains N` | 8 | How many chains search at once, up to 10,000 |
-| `--rounds N` | 200 | How long they search. A round is 2,000 moves and a report. Raise it for over a hundred songs |
+| `--rounds N` | 200 | How long they search. A round is 2,000 moves and a report |
 | `--patience N` | 20 | A chain is restarted after this many reports in a row without improving |
 | `--seed N` | random | With `--chains 1`, a seed repeats a run. Several chains race, so their runs can differ |
 | `--verbose` | | Tells of each new best order and each restart, on standard error |
+
+For over a hundred songs, raise `--rounds`, and keep `--patience` at a tenth of it, as in
+`--rounds 1000 --patience 100`. More rounds alone may not help at all.
 
 It exits with 2 for a mistake in the list or the options, and with 3 if the output can't be written.
 
@@ -92,5 +95,5 @@ Only tested:
   never rises under simulated interleavings of the chains.
 - That the search finds good orders. On sets of up to eight songs, a chain is compared with trying
   them all. On the forty of examples/songs.csv, the built program has to reach 700, the lowest cost
-  known, in four runs of five, and come within 5% of it in every run (test/quality.sh). How good the
-  orders of longer lists are isn't checked.
+  known, in four runs of five, and come within 5% of it in every run. On one list of 150, with the
+  options advised above, it has to come within 10% of the lowest cost known (test/quality.sh).

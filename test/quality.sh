@@ -1,6 +1,7 @@
 #!/bin/sh
 # Checks that the whole search finds a good order for a list of real size: the forty songs of
 # examples/songs.csv. Their lowest known cost is 700, which hundreds of runs have failed to beat.
+# It ends with a looser check of a long list.
 set -eu
 
 list="$(dirname "$0")/../examples/songs.csv"
@@ -34,3 +35,17 @@ check 5 4
 
 # One chain repeats exactly, and has no others to hide its faults. About two seeds in three reach it.
 check 12 5 --chains 1
+
+# A list of 150 songs, with the options that README.md advises. Its lowest known cost is 1,760, and
+# a separate, much longer search reached 1,761. Thirty runs all came within 5%, and this allows 10%.
+awk 'BEGIN {
+  split("C G D A E B F# Db Ab Eb Bb F Am Em Bm F#m C#m G#m Ebm Bbm Fm Cm Gm Dm", keys)
+  print "title,key,tempo,length"
+  for (i = 1; i <= 150; i++) printf "s%d,%s,%d,3:00\n", i, keys[i * 7 % 24 + 1], 60 + i * 37 % 121
+}' > long.csv
+
+"$PROGRAM" long.csv --opener s1 --closer s150 --limit 450:00 --seed 1 \
+  --rounds 1000 --patience 100 > sheet
+[ "$(grep -c '^ *[0-9]' sheet)" = 150 ] || { echo "the long set is missing songs"; exit 1; }
+cost=$(sed -n 's/^Total cost: //p' sheet)
+[ "$cost" -le 1936 ] || { echo "150 songs: the cost is $cost"; exit 1; }
