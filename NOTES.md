@@ -10,6 +10,17 @@
   energy: slowing down costs more the later in the set it comes.
 - **How do key, tempo and energy weigh against each other?** The spec gives no formula. README.md
   has the one that I chose.
+- **Should the energy still rise when the closer is slow?** Here smoothness wins. With "Harbor Song"
+  (68 BPM) closing the forty example songs, the tempo peaks at the ninth song and winds down from
+  there. The alternative is to reward fast songs for coming late, so that the set builds and then
+  drops into the closer. That would change every cost.
+- **Should the patience grow with the rounds?** Here it's 20 unless it's given, so a longer search
+  is restarted more often, and may end no better. README.md advises raising both. The alternative is
+  a default of a tenth of `--rounds`.
+- **Are titles that only look alike the same?** Here they aren't: a curly and a straight apostrophe
+  differ, and so do titles with and without an invisible mark, and Turkish "Işık" and "IŞIK". So a
+  pin may be refused as not in the list, and a song that's typed both ways is played twice. The
+  alternative is a looser comparison, which could take two different songs for one.
 
 ## Rules that must always hold
 1. Every order that a chain holds or reports has each chosen song exactly once, and no other.
@@ -26,9 +37,10 @@
 ## Other rules that a user would notice
 - Titles are compared without regard to case or surrounding spaces. Two songs can't share one, and
   the opener can't also be the closer, so a reprise needs a title of its own.
-- Columns may come in any order and any case. Other columns and empty rows are ignored. A list is
-  refused if it names one of the four columns twice, or if a song's row and the header differ in
-  their number of cells.
+- Columns may come in any order and any case. Other columns, empty rows and spaces of any kind
+  around a name or a cell are ignored. A list is refused if it names one of the four columns twice,
+  or if a song's row and the header differ in their number of cells.
+- A list must be UTF-8, with commas between its cells. A mistake in a row is reported with its line.
 - A key's letter must be a capital, since charts disagree on what "a" means. ♯ and ♭ are accepted,
   and two spellings of one key, such as F# and Gb, are 0 steps apart.
 - A tempo is from 1 to 10,000. A length or a limit is m:ss or h:mm:ss, and at least a second. A bare
