@@ -1,4 +1,5 @@
 // These tests run the real main on a simulated machine.
+import shlex
 import server/scenarios { CommandResult, run_command, start_command, write_file }
 
 // The pins aren't at the ends of the list, and "Epic" is too long for a set of 20 minutes.
@@ -121,5 +122,144 @@ test "a reader that goes away ends the tool with 141" with scenarios {
     process = start_command("{pinned} --limit 20:00 --rounds 1")
     process.close_output()
     expect process.wait_for_exit(1m) == 141
+  })
+}
+
+// Runs one chain with a fixed seed, so that even the chain that's named is known.
+fn run_on(list_text: Str, opener: Str, closer: Str, limit: Str) -> CommandResult {
+  write_file("songs.csv", list_text)
+  pins = shlex.join(["--opener", opener, "--closer", closer])
+  run_command("songs.csv {pins} --limit {limit} --chains 1 --seed 1")
+}
+
+test "a set builds, and then drops into a slow closer" with scenarios {
+  listed = """
+    title,key,tempo,length
+    Lights Up,G,124,3:20
+    Harbor Song,C,68,5:20
+    Tailwind,D,140,3:05
+    Gravel Road,G,94,3:50
+    Red Diesel,D,152,3:05
+    Matchbook,C,104,2:40
+    Kitchen Radio,C,116,2:55
+    Little Thunder,G,134,3:00
+    """
+
+  sheet = """
+    #  Title           Key  BPM  Length  Cost  = key  + tempo  + energy
+    1  Lights Up       G    124    3:20
+    2  Gravel Road     G     94    3:50   193      0       90       103
+    3  Matchbook       C    104    2:40    20     10       10         0
+    4  Kitchen Radio   C    116    2:55    15      0       15         0
+    5  Little Thunder  G    134    3:00    43     10       33         0
+    6  Tailwind        D    140    3:05    14     10        4         0
+    7  Red Diesel      D    152    3:05    15      0       15         0
+    8  Harbor Song     C     68    5:20    40     40        0         0
+
+    Total cost: 340
+    Length: 27:15 of 30:00
+    Found by: chain 1
+
+    """
+  with_tool(() => {
+    expect run_on(listed, "Lights Up", "Harbor Song", "30:00") == CommandResult { stdout: sheet }
+  })
+}
+
+test "after a fast opener, a set dips at once and then builds" with scenarios {
+  listed = """
+    title,key,tempo,length
+    Neon Prairie,A,150,3:45
+    Ferris Wheel,Bm,120,3:25
+    Northbound,A,138,3:40
+    Dime Store Crown,D,128,3:15
+    One More Round,A,164,3:15
+    Paper Boats,D,108,3:35
+    Wildfire,F#m,146,3:50
+    Slow River,F,72,5:00
+    """
+
+  sheet = """
+    #  Title             Key  BPM  Length  Cost  = key  + tempo  + energy
+    1  Neon Prairie      A    150    3:45
+    2  Paper Boats       D    108    3:35   355     10      177       168
+    3  Dime Store Crown  D    128    3:15    40      0       40         0
+    4  Northbound        A    138    3:40    20     10       10         0
+    5  Wildfire          F#m  146    3:50     7      0        7         0
+    6  One More Round    A    164    3:15    33      0       33         0
+    7  Ferris Wheel      Bm   120    3:25    10     10        0         0
+
+    Total cost: 465
+    Length: 24:45 of 25:00
+    Found by: chain 1
+
+    Left out for lack of time:
+      Slow River (5:00)
+
+    """
+  with_tool(() => {
+    expect run_on(listed, "Neon Prairie", "Ferris Wheel", "25:00")
+      == CommandResult { stdout: sheet }
+  })
+}
+
+test "the drop into the closer is free in a set of two, but its change of key isn't"
+    with scenarios {
+  listed = """
+    title,key,tempo,length
+    Runaway Mile,B,160,2:50
+    Porch Light,C,88,3:55
+    """
+
+  sheet = """
+    #  Title         Key  BPM  Length  Cost  = key  + tempo  + energy
+    1  Runaway Mile  B    160    2:50
+    2  Porch Light   C     88    3:55   250    250        0         0
+
+    Total cost: 250
+    Length: 6:45 of 10:00
+    Found by: chain 1
+
+    """
+  with_tool(() => {
+    expect run_on(listed, "Runaway Mile", "Porch Light", "10:00") == CommandResult { stdout: sheet }
+  })
+}
+
+test "a drop between the pins costs energy, and speeding up into the closer costs tempo"
+    with scenarios {
+  listed = """
+    title,key,tempo,length
+    Lights Up,G,124,3:20
+    Last Train Home,E,168,4:45
+    Copper Moon,Am,92,4:10
+    Paper Boats,D,108,3:35
+    Red Diesel,E,152,3:05
+    Slow River,F,72,5:00
+    Northbound,A,138,3:40
+    Kitchen Radio,C,116,2:55
+    """
+
+  sheet = """
+    #  Title            Key  BPM  Length  Cost  = key  + tempo  + energy
+    1  Lights Up        G    124    3:20
+    2  Kitchen Radio    C    116    2:55    49     10        7        32
+    3  Slow River       F     72    5:00   556     10      194       352
+    4  Copper Moon      Am    92    4:10    50     10       40         0
+    5  Paper Boats      D    108    3:35    66     40       26         0
+    6  Red Diesel       E    152    3:05   234     40      194         0
+    7  Last Train Home  E    168    4:45    26      0       26         0
+
+    Total cost: 981
+    Length: 26:50 of 27:00
+    Found by: chain 1
+
+    Left out for lack of time:
+      Northbound (3:40)
+
+    """
+  with_tool(() => {
+    expect run_on(listed, "Lights Up", "Last Train Home", "27:00")
+      == CommandResult { stdout: sheet }
   })
 }
