@@ -74,3 +74,10 @@ pub fn total(songs: [Song]) -> Int {
 
   sum
 }
+
+// The closer never pulls the set down: it costs no more to reach it from a faster song.
+pub proof fn set_may_peak_before_closer(slower: Song, faster: Song, closer: Song, count: Int) {
+  require count >= 1, faster.key == slower.key, faster.tempo >= slower.tempo
+  claim transition(faster, closer, count, count).total()
+    <= transition(slower, closer, count, count).total()
+}
