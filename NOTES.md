@@ -10,10 +10,6 @@
   energy: slowing down costs more the later in the set it comes.
 - **How do key, tempo and energy weigh against each other?** The spec gives no formula. README.md
   has the one that I chose.
-- **Should the energy still rise when the closer is slow?** Here smoothness wins. With "Harbor Song"
-  (68 BPM) closing the forty example songs, the tempo peaks at the ninth song and winds down from
-  there. The alternative is to reward fast songs for coming late, so that the set builds and then
-  drops into the closer. That would change every cost.
 - **Should the patience grow with the rounds?** Here it's 20 unless it's given, so a longer search
   is restarted more often, and may end no better. README.md advises raising both. The alternative is
   a default of a tenth of `--rounds`.
@@ -33,6 +29,7 @@
 6. A chain is handed the current best order when it has gone too long without improving, and only
    then.
 7. The chain that's named is the one that first reported the printed order.
+8. Every printed cost follows the formula in README.md.
 
 ## Other rules that a user would notice
 - Titles are compared without regard to case or surrounding spaces. Two songs can't share one, and

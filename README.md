@@ -12,14 +12,14 @@ once and report to one best-keeper, which restarts a stalled chain from the best
 ```
 #  Title            Key  BPM  Length  Cost  = key  + tempo  + energy
 1  Lights Up        G    124    3:20
-2  Kitchen Radio    C    116    2:55    23     10        7         6
-3  Slow River       F     72    5:00   263     10      194        59
+2  Kitchen Radio    C    116    2:55    49     10        7        32
+3  Slow River       F     72    5:00   556     10      194       352
 4  Copper Moon      Am    92    4:10    50     10       40         0
 5  Paper Boats      D    108    3:35    66     40       26         0
 6  Red Diesel       E    152    3:05   234     40      194         0
 7  Last Train Home  E    168    4:45    26      0       26         0
 
-Total cost: 662
+Total cost: 981
 Length: 26:50 of 27:00
 Found by: chain 1
 
@@ -54,8 +54,14 @@ promise to find it.
 
 - **Key:** 10 × steps², for the 0 to 6 steps on the circle of fifths.
 - **Tempo:** change² ÷ 10, in beats per minute.
-- **Energy:** for slowing down only, 4 × the drop × how far into the set it comes. The third of six
+- **Energy:** for slowing down only, 24 × the drop × how far into the set it comes. The third of six
   transitions is 3/6 of the way.
+
+Slowing down into the closer is your own choice, so its tempo and energy parts are 0, even in a set
+of two. Its key part still counts, and so does the tempo part of speeding up into the closer.
+
+These costs favor a set that dips early and peaks late. That can't be promised for every list: a
+short set with awkward keys may still not build.
 
 ## What's proved, and what's only tested
 The proofs are about calls that return. They don't rule out a panic, or say that a search ends.
@@ -74,6 +80,7 @@ Proved:
   key counted as its relative major.
 - Each transition's cost follows the formula above, and every order's cost, the kept one's included,
   is the sum of its transitions worked out from scratch.
+- Of two songs in the same key, the faster never costs more to follow with the closer.
 - No report makes the kept best cost rise. A cheaper report is always kept, a tie stays with the
   chain that reported it first, and each chain reports under its own number.
 - The best-keeper replies with a restart just when a chain has made as many reports in a row as its
@@ -93,7 +100,10 @@ Only tested:
 - That one best-keeper answers every report, and that the search returns what it kept. Reports made
   at the same time get the replies of some order of one at a time, and the kept cost stays true and
   never rises under simulated interleavings of the chains.
+- That a set builds. With all forty songs of examples/songs.csv, after "Lights Up", "Red Diesel" or
+  "Copper Moon", the last third of the songs between the pins is faster on average than the first
+  third, whichever song closes (test/builds.sh, and slow/builds.sh for the default search).
 - That the search finds good orders. On sets of up to eight songs, a chain is compared with trying
-  them all. On the forty of examples/songs.csv, the built program has to reach 700, the lowest cost
-  known, in four runs of five, and come within 5% of it in every run. On one list of 150, with the
+  them all. On the forty of examples/songs.csv, the built program has to reach the lowest cost
+  known in four runs of five, and come within 5% of it in every run. On one list of 150, with the
   options advised above, it has to come within 10% of the lowest cost known (test/quality.sh).

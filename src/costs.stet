@@ -14,9 +14,16 @@ spec fn key_cost(songs: [Song], at: Int) -> Int {
   10 * steps * steps
 }
 
+spec fn is_drop_into_closer(songs: [Song], at: Int) -> Bool {
+  require 1 <= at < songs.size
+
+  at == songs.size - 1 and songs[at].tempo < songs[at - 1].tempo
+}
+
 spec fn tempo_cost(songs: [Song], at: Int) -> Int {
   require 1 <= at < songs.size
 
+  if is_drop_into_closer(songs, at) { return 0 }
   change = songs[at].tempo - songs[at - 1].tempo
   (change * change).ceil_div(10)
 }
@@ -24,8 +31,9 @@ spec fn tempo_cost(songs: [Song], at: Int) -> Int {
 spec fn energy_cost(songs: [Song], at: Int) -> Int {
   require 1 <= at < songs.size
 
+  if is_drop_into_closer(songs, at) { return 0 }
   drop = max(songs[at - 1].tempo - songs[at].tempo, 0)
-  (4 * drop * at).ceil_div(songs.size - 1)
+  (24 * drop * at).ceil_div(songs.size - 1)
 }
 
 spec fn cost_into(songs: [Song], at: Int) -> Int {
@@ -38,17 +46,22 @@ spec fn cost_into(songs: [Song], at: Int) -> Int {
 pub fn transition(from: Song, to: Song, number: Int, count: Int) -> Transition {
   require 1 <= number <= count
 
-  // No rough transition can be paid for by another, and speeding up never costs energy.
+  // No rough transition can be paid for by another, and only a drop before the closer costs energy.
   claim result.key >= 0 and result.tempo >= 0 and result.energy >= 0
-  claim (result.energy == 0) == (to.tempo >= from.tempo)
+  claim (result.energy == 0) == (to.tempo >= from.tempo or number == count)
 
   // Squares make one leap cost more than the same distance in small steps.
   steps = keys.distance(from.key, to.key)
+  key = 10 * steps * steps
   change = to.tempo - from.tempo
+
+  // Slowing down into the closer is the leader's own choice.
+  if number == count and change < 0 { return Transition { key, tempo: 0, energy: 0 } }
+
   Transition {
-    key: 10 * steps * steps,
+    key,
     tempo: (change * change).ceil_div(10),
-    energy: if change < 0 { (4 * -change * number).ceil_div(count) } else { 0 },
+    energy: if change < 0 { (24 * -change * number).ceil_div(count) } else { 0 },
   }
 }
 

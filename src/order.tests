@@ -27,9 +27,9 @@ test "a move that costs too much is taken back" {
 }
 
 test "a move may raise the cost by exactly what's allowed" {
-  // Reversing costs 160 + 26 + 34 + 42 + 160, which is 372 more.
-  expect titles_after(:reverse, 372) == "0 4 3 2 1 5"
-  expect titles_after(:reverse, 371) == "0 1 2 3 4 5"
+  // Reversing costs 160 + 106 + 154 + 202 + 160, which is 732 more.
+  expect titles_after(:reverse, 732) == "0 4 3 2 1 5"
+  expect titles_after(:reverse, 731) == "0 1 2 3 4 5"
 }
 
 test "shuffles and random moves each reach every order between the pins, and no other" {

@@ -13,10 +13,10 @@ test "the sheet has the order, each transition's cost and the chain" {
   expect render(best, [song("Epic", seconds: 4000)]) == """
     #  Title    Key  BPM  Length  Cost  = key  + tempo  + energy
     1  Déjà Vu  C    120    3:00
-    2  Two      Bm   105    3:00    93     40       23        30
+    2  Two      Bm   105    3:00   243     40       23       180
     3  End      D    125    3:00    40      0       40         0
 
-    Total cost: 133
+    Total cost: 283
     Length: 9:00 of 9:00
     Found by: chain 2
 

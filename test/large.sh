@@ -53,8 +53,9 @@ check() {
         steps = (place[key[order[i]]] - place[key[order[i - 1]]] + 12) % 12
         if (steps > 6) steps = 12 - steps
         change = tempo[order[i]] - tempo[order[i - 1]]
+        if (i == size && change < 0) change = 0
         cost = 10 * steps * steps + up(change * change / 10)
-        if (change < 0) cost += up(4 * -change * (i - 1) / (size - 1))
+        if (change < 0) cost += up(24 * -change * (i - 1) / (size - 1))
         if (cost != printed[i]) fail("song " i " costs " cost ", not " printed[i])
         total += cost
       }

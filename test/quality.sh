@@ -1,12 +1,12 @@
 #!/bin/sh
 # Checks that the whole search finds a good order for a list of real size: the forty songs of
-# examples/songs.csv. Their lowest known cost is 700, which hundreds of runs have failed to beat.
-# It ends with a looser check of a long list.
+# examples/songs.csv. Hundreds of runs and a separate search have failed to beat the lowest known
+# costs below. It ends with a looser check of a long list.
 set -eu
 
 list="$(dirname "$0")/../examples/songs.csv"
-lowest_known=700
-within_5_percent=735
+lowest_known=1000
+within_5_percent=1050
 
 # check RUNS HOW_MANY_MUST_REACH_THE_LOWEST [OPTION...]
 check() {
@@ -30,14 +30,14 @@ check() {
   [ "$reached" -ge "$wanted" ] || { echo "too few runs reached $lowest_known $*:$costs"; exit 1; }
 }
 
-# The default options. 300 runs of 300 reached the lowest cost, but chains race, so one may miss it.
+# The default options. 60 runs of 60 reached the lowest cost, but chains race, so one may miss it.
 check 5 4
 
-# One chain repeats exactly, and has no others to hide its faults. About two seeds in three reach it.
+# One chain repeats exactly, and has no others to hide its faults. 100 seeds of 100 reached it.
 check 12 5 --chains 1
 
-# A list of 150 songs, with the options that README.md advises. Its lowest known cost is 1,760, and
-# a separate, much longer search reached 1,761. Thirty runs all came within 5%, and this allows 10%.
+# A list of 150 songs, with the options that README.md advises. Its lowest known cost is 2,770, and
+# a separate, much longer search reached 2,774. Thirty runs all came within 6%, and this allows 10%.
 awk 'BEGIN {
   split("C G D A E B F# Db Ab Eb Bb F Am Em Bm F#m C#m G#m Ebm Bbm Fm Cm Gm Dm", keys)
   print "title,key,tempo,length"
@@ -48,4 +48,4 @@ awk 'BEGIN {
   --rounds 1000 --patience 100 > sheet
 [ "$(grep -c '^ *[0-9]' sheet)" = 150 ] || { echo "the long set is missing songs"; exit 1; }
 cost=$(sed -n 's/^Total cost: //p' sheet)
-[ "$cost" -le 1936 ] || { echo "150 songs: the cost is $cost"; exit 1; }
+[ "$cost" -le 3047 ] || { echo "150 songs: the cost is $cost"; exit 1; }
