@@ -104,6 +104,7 @@ Only tested:
   "Copper Moon", the last third of the songs between the pins is faster on average than the first
   third, whichever song closes (test/builds.sh, and slow/builds.sh for the default search).
 - That the search finds good orders. On sets of up to eight songs, a chain is compared with trying
-  them all. On the forty of examples/songs.csv, the built program has to reach the lowest cost
-  known in four runs of five, and come within 5% of it in every run. On one list of 150, with the
-  options advised above, it has to come within 10% of the lowest cost known (test/quality.sh).
+  them all. On the forty of examples/songs.csv, with each of two pairs of pins, the built program has
+  to reach the lowest cost known (1,000 and 949) in four runs of five, and come within 5% of it in
+  every run. On one list of 150, with the options advised above, it has to come within 10% of the
+  lowest cost known, 2,770 (test/quality.sh).

@@ -5,36 +5,41 @@
 set -eu
 
 list="$(dirname "$0")/../examples/songs.csv"
-lowest_known=1000
-within_5_percent=1050
 
-# check RUNS HOW_MANY_MUST_REACH_THE_LOWEST [OPTION...]
+# check OPENER CLOSER LOWEST_KNOWN_COST RUNS HOW_MANY_MUST_REACH_IT [OPTION...]
 check() {
-  runs=$1
-  wanted=$2
-  shift 2
+  opener=$1
+  closer=$2
+  lowest_known=$3
+  runs=$4
+  wanted=$5
+  shift 5
+  within_5_percent=$((lowest_known * 105 / 100))
   costs=
   reached=0
   for seed in $(seq "$runs"); do
-    "$PROGRAM" "$list" --opener 'Lights Up' --closer 'Last Train Home' --limit 3:00:00 \
+    "$PROGRAM" "$list" --opener "$opener" --closer "$closer" --limit 3:00:00 \
       --seed "$seed" "$@" > sheet
     songs=$(grep -c '^ *[0-9]' sheet)
     [ "$songs" = 40 ] || { echo "the set has $songs songs"; exit 1; }
 
     cost=$(sed -n 's/^Total cost: //p' sheet)
     costs="$costs $cost"
-    [ "$cost" -le "$within_5_percent" ] || { echo "seed $seed $*: the cost is $cost"; exit 1; }
+    [ "$cost" -le "$within_5_percent" ] || { echo "$opener, seed $seed $*: the cost is $cost"; exit 1; }
     if [ "$cost" -le "$lowest_known" ]; then reached=$((reached + 1)); fi
   done
 
   [ "$reached" -ge "$wanted" ] || { echo "too few runs reached $lowest_known $*:$costs"; exit 1; }
 }
 
-# The default options. 60 runs of 60 reached the lowest cost, but chains race, so one may miss it.
-check 5 4
+# The default options. 160 runs of 160 reached the lowest cost, but chains race, so one may miss it.
+check 'Lights Up' 'Last Train Home' 1000 5 4
+check 'Red Diesel' 'Midnight Ferry' 949 5 4
 
-# One chain repeats exactly, and has no others to hide its faults. 100 seeds of 100 reached it.
-check 12 5 --chains 1
+# One chain repeats exactly, and has no others to hide its faults. The first pins are so easy that
+# even a poor search may pass. With the second, about two seeds in three reach the lowest cost.
+check 'Lights Up' 'Last Train Home' 1000 12 5 --chains 1
+check 'Red Diesel' 'Midnight Ferry' 949 12 5 --chains 1
 
 # A list of 150 songs, with the options that README.md advises. Its lowest known cost is 2,770, and
 # a separate, much longer search reached 2,774. Thirty runs all came within 6%, and this allows 10%.
