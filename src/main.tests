@@ -263,3 +263,82 @@ test "a drop between the pins costs energy, and speeding up into the closer cost
       == CommandResult { stdout: sheet }
   })
 }
+
+test "a pin is found whichever way its apostrophes curl, and is printed as it's listed"
+    with scenarios {
+  listed = """
+    title,key,tempo,length
+    Don’t Look Down,G,124,3:20
+    Tailwind,D,140,3:05
+    Rock 'n' Rust,A,150,3:45
+    """
+
+  sheet = """
+    #  Title            Key  BPM  Length  Cost  = key  + tempo  + energy
+    1  Don’t Look Down  G    124    3:20
+    2  Tailwind         D    140    3:05    36     10       26         0
+    3  Rock 'n' Rust    A    150    3:45    20     10       10         0
+
+    Total cost: 56
+    Length: 10:10 of 15:00
+    Found by: chain 1
+
+    """
+  with_tool(() => {
+    expect run_on(listed, "don't look down", "Rock ‘n’ Rust", "15:00")
+      == CommandResult { stdout: sheet }
+  })
+}
+
+test "double quotes match either way too, but a missing apostrophe makes another title"
+    with scenarios {
+  listed = """
+    title,key,tempo,length
+    The “Lucky” One,C,100,3:00
+    Dont Go,G,110,3:00
+    Don't Go,D,120,3:00
+    """
+
+  sheet = """
+    #  Title            Key  BPM  Length  Cost  = key  + tempo  + energy
+    1  The “Lucky” One  C    100    3:00
+    2  Dont Go          G    110    3:00    20     10       10         0
+    3  Don't Go         D    120    3:00    20     10       10         0
+
+    Total cost: 40
+    Length: 9:00 of 9:00
+    Found by: chain 1
+
+    """
+  with_tool(() => {
+    expect run_on(listed, "The \"Lucky\" One", "Don’t Go", "9:00")
+      == CommandResult { stdout: sheet }
+  })
+}
+
+test "a song that's listed with both apostrophes isn't played twice" with scenarios {
+  listed = """
+    title,key,tempo,length
+    Don't Look Down,G,124,3:20
+    Tailwind,D,140,3:05
+    Don’t Look Down,A,150,3:45
+    """
+
+  with_tool(() => {
+    expect run_on(listed, "Don't Look Down", "Tailwind", "15:00")
+      == refusal("line 4: an earlier song has the same title")
+  })
+}
+
+test "pins that differ only in their apostrophes are the same song" with scenarios {
+  listed = """
+    title,key,tempo,length
+    Don’t Look Down,G,124,3:20
+    Tailwind,D,140,3:05
+    """
+
+  with_tool(() => {
+    expect run_on(listed, "Don't Look Down", "Don’t Look Down", "15:00")
+      == refusal("the opener and the closer are the same song")
+  })
+}
