@@ -13,10 +13,6 @@
 - **Should the patience grow with the rounds?** Here it's 20 unless it's given, so a longer search
   is restarted more often, and may end no better. README.md advises raising both. The alternative is
   a default of a tenth of `--rounds`.
-- **Are titles that only look alike the same?** Here they aren't: a curly and a straight apostrophe
-  differ, and so do titles with and without an invisible mark, and Turkish "Işık" and "IŞIK". So a
-  pin may be refused as not in the list, and a song that's typed both ways is played twice. The
-  alternative is a looser comparison, which could take two different songs for one.
 
 ## Rules that must always hold
 1. Every order that a chain holds or reports has each chosen song exactly once, and no other.
@@ -30,10 +26,11 @@
    then.
 7. The chain that's named is the one that first reported the printed order.
 8. Every printed cost follows the formula in README.md.
+9. No song is played twice, however its quotes are typed.
 
 ## Other rules that a user would notice
-- Titles are compared without regard to case or surrounding spaces. Two songs can't share one, and
-  the opener can't also be the closer, so a reprise needs a title of its own.
+- Two songs can't share a title, and the opener can't also be the closer, so a reprise needs a title
+  of its own.
 - Columns may come in any order and any case. Other columns, empty rows and spaces of any kind
   around a name or a cell are ignored. A list is refused if it names one of the four columns twice,
   or if a song's row and the header differ in their number of cells.

@@ -35,6 +35,11 @@ The list is CSV with the columns `title`, `key` (`C`, `F#m`, `Bb minor`), `tempo
 minute) and `length` (`3:45`). **Put the songs that you most want at the top.** The set has the
 opener, the closer, and each other song, from the top, that still fits the limit.
 
+When titles are compared, case and surrounding spaces don't count, ‘ and ’ count as ', and “ and ”
+count as ". So a pin matches either way, and a list with both spellings is refused. A title is
+printed as the list has it. Other look-alikes are different songs: "Dont Go" and "Don't Go", a title
+with and without an invisible mark, and Turkish "Işık" and "IŞIK".
+
 | Option | Default | Meaning |
 |-|-|-|
 | `--chains N` | 8 | How many chains search at once, up to 10,000 |
@@ -67,8 +72,7 @@ short set with awkward keys may still not build.
 The proofs are about calls that return. They don't rule out a panic, or say that a search ends.
 
 Proved:
-- A list that's accepted has no title twice. Titles are compared by the library's `name_key`, which
-  the claims take on trust.
+- A list that's accepted has no title twice. Which spellings count as one title is only tested.
 - From the songs that were read, the set has the opener and the closer that you named, and each other
   song, from the top, that still fits your limit. No song loses its place to one below it, none is
   left out that there's still time for, and each is either played or left out, just once. Pins are
@@ -94,6 +98,7 @@ Checked at run time:
 
 Only tested:
 - Reading each song from the file, in the order listed, and the text of the printed sheet.
+- That titles match whatever their case or the curl of their quotes, and that look-alikes don't.
 - That `--chains`, `--rounds`, `--patience` and `--seed` reach the search, and the exit codes.
 - That a chain reports the best order that it has passed through, and that a restarted chain goes on
   from the order that it's handed.

@@ -34,12 +34,16 @@ pub ListError is Shown {
 
 const columns: List<Text> = ["title", "key", "tempo", "length"]
 
-pub spec fn has_title(song: Song, title: Str) -> Bool {
-  unicode.name_key(song.title) == unicode.name_key(title)
+// What titles are compared by. A spreadsheet curls the quotes that a terminal leaves straight.
+fn title_key(title: Str) -> Text {
+  straight = title.replace("‘", "'").replace("’", "'").replace("“", `"`).replace("”", `"`)
+  unicode.name_key(straight)
 }
 
+pub spec fn has_title(song: Song, title: Str) -> Bool { title_key(song.title) == title_key(title) }
+
 pub spec fn has_no_repeats(songs: [Song]) -> Bool {
-  songs.all_distinct(song => unicode.name_key(song.title))
+  songs.all_distinct(song => title_key(song.title))
 }
 
 // Returns the songs in the order that they're listed.
@@ -57,16 +61,14 @@ fn parse_rows(text: Str) -> List<Song> {
   var songs = List<Song>(), titles = Set<Text>()
   while next_filled_row(edit rows) {
     invariant has_no_repeats(songs)
-    invariant every song in songs { titles.has(unicode.name_key(song.title)) }
+    invariant every song in songs { titles.has(title_key(song.title)) }
 
     if rows.row.size != names.size {
       fail csv.ParseError { line: rows.line, kind: :wrong_cell_count }
     }
 
     song = parse_song(names, rows.row) catch mistake { fail ListError.bad_song(rows.line, mistake) }
-    if not titles.add(unicode.name_key(song.title)) {
-      fail ListError.bad_song(rows.line, :repeated_title)
-    }
+    if not titles.add(title_key(song.title)) { fail ListError.bad_song(rows.line, :repeated_title) }
 
     songs.push(song)
   }
@@ -112,7 +114,7 @@ fn cell(names: [Text], row: [Text], column: Str) -> Text {
   unicode.trim(row[at])
 }
 
-// Returns the position of the song with this title, in upper or lower case.
+// Returns the position of the song with this title, whatever its case or the curl of its quotes.
 pub fn find(songs: [Song], title: Str) -> Size? {
   claim if result is some(at) {
     at < songs.size and has_title(songs[at], title)
@@ -120,8 +122,8 @@ pub fn find(songs: [Song], title: Str) -> Size? {
     every song in songs { not has_title(song, title) }
   }
 
-  wanted = unicode.name_key(title)
-  songs.find_where(song => unicode.name_key(song.title) == wanted)
+  wanted = title_key(title)
+  songs.find_where(song => title_key(song.title) == wanted)
 }
 
 pub proof fn listed_once(songs: [Song], song: Song) {
