@@ -1,18 +1,7 @@
 # Notes
 
 ## Open questions about the spec
-- **Who chooses the songs when they don't all fit?** The spec has every order be a permutation of
-  "the chosen songs" within the limit, but doesn't say how they're chosen. Here they're chosen once,
-  before the search, and the list is read as the leader's order of preference: the opener and the
-  closer, and then each song from the top that still fits. The search never trades a song for one
-  that would flow better.
-- **What is a song's energy?** The leader lists only key, tempo and length, so tempo stands for
-  energy: slowing down costs more the later in the set it comes.
-- **How do key, tempo and energy weigh against each other?** The spec gives no formula. README.md
-  has the one that I chose.
-- **Should the patience grow with the rounds?** Here it's 20 unless it's given, so a longer search
-  is restarted more often, and may end no better. README.md advises raising both. The alternative is
-  a default of a tenth of `--rounds`.
+None.
 
 ## Rules that must always hold
 1. Every order that a chain holds or reports has each chosen song exactly once, and no other.
@@ -39,6 +28,8 @@
   and two spellings of one key, such as F# and Gb, are 0 steps apart.
 - A tempo is from 1 to 10,000. A length or a limit is m:ss or h:mm:ss, and at least a second. A bare
   number is refused, since it could be minutes or seconds.
+- The songs are chosen once, before the search, which never trades one for a song that would flow
+  better.
 - A set may fill its limit exactly. No time is counted between songs.
 - A chain improves by beating its own best, even if other chains are ahead. After a restart it has
   to beat the order that it was handed, and its count of stalled reports starts again.

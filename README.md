@@ -55,7 +55,7 @@ It exits with 2 for a mistake in the list or the options, and with 3 if the outp
 
 ## The cost of a transition
 It's the sum of three parts, each rounded up. Annealing looks for the lowest total, but can't
-promise to find it.
+promise to find it. A song's tempo stands for its energy.
 
 - **Key:** 10 × steps², for the 0 to 6 steps on the circle of fifths.
 - **Tempo:** change² ÷ 10, in beats per minute.
