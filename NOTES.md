@@ -4,15 +4,17 @@
 None.
 
 ## Rules that must always hold
-1. Every order that a chain holds or reports has each chosen song exactly once, and no other.
+1. Every order that a chain holds or reports has my pins in place, every must, no skipped song and
+   no song twice, and is within my limit.
 2. My opener is always first, and my closer is always last.
-3. The set never runs over my limit, and no song is left out that there was still time for.
+3. No song is left out that there was still time for, unless I skipped it. That goes for every set
+   that a chain reports.
 4. Two keys are as far apart as their steps on the circle of fifths, from 0 to 6, and a minor key
    counts as its relative major.
-5. The kept best cost never rises, and it always equals the cost of the kept order worked out from
+5. The kept best cost never rises, and it always equals its own set's cost worked out from
    scratch.
-6. A chain is handed the current best order when it has gone too long without improving, and only
-   then.
+6. A chain is handed the best set's songs and their order when it has gone too long without
+   improving, and only then.
 7. The chain that's named is the one that first reported the printed order.
 8. Every printed cost follows the formula in README.md.
 9. No song is played twice, however its quotes are typed.
@@ -28,8 +30,10 @@ None.
   and two spellings of one key, such as F# and Gb, are 0 steps apart.
 - A tempo is from 1 to 10,000. A length or a limit is m:ss or h:mm:ss, and at least a second. A bare
   number is refused, since it could be minutes or seconds.
-- The songs are chosen once, before the search, which never trades one for a song that would flow
-  better.
+- Without `--pick`, the songs are chosen once, before the search, which never trades one for a song
+  that would flow better.
+- An unknown must or skip is quoted as it was typed. A song that's both played and skipped is quoted
+  as the list has it.
 - A set may fill its limit exactly. No time is counted between songs.
 - A chain improves by beating its own best, even if other chains are ahead. After a restart it has
   to beat the order that it was handed, and its count of stalled reports starts again.
