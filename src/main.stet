@@ -7,7 +7,7 @@ import ./lengths { Length }
 import ./lineup { Choice, preferred, time_between }
 import ./search { ChainCount, Exchange, Plan, Rounds }
 import ./sheet
-import ./songs { Song, has_no_repeats, has_title }
+import ./songs { Song, are_listed, has_no_repeats, has_title, is_named }
 
 // Orders a set so that each song flows into the next. FILE is CSV with the columns title, key,
 // tempo and length. If the songs don't all fit, those nearer the top are chosen first.
@@ -16,6 +16,7 @@ data Options {
   opener: Text,             // the title of the first song
   closer: Text,             // the title of the last song
   limit: Length,            // the longest that the set may be, as 45:00 or 1:30:00
+  skips: List<Text>,        // a song that's never played
   chains: ChainCount = 8,   // how many chains search at once
   rounds: Rounds = 200,     // how long each chain searches. It reports after each round
   patience: Patience = 20,  // restart a chain after N rounds without improving
@@ -28,6 +29,7 @@ Options is cli.Cli {
   opener as "--opener TITLE",
   closer as "--closer TITLE",
   limit as "--limit LENGTH",
+  skips as "--skip TITLE",
   verbose as "-v --verbose"
 }
 
@@ -45,6 +47,12 @@ fn find_pin(listed: [Song], role: Str, title: Str) -> Song {
   listed[at]
 }
 
+fn find_songs(listed: [Song], titles: [Text]) -> List<Song> {
+  songs.find_all(listed, titles) catch unknown {
+    fail Failure.bad_input("the song \"{unknown.title}\" isn't in the list")
+  }
+}
+
 // Whether the options name these two songs as the pins, and the limit has room for both.
 spec fn are_pins(opener: Song, closer: Song, options: Options) -> Bool {
   has_title(opener, options.opener)
@@ -53,34 +61,48 @@ spec fn are_pins(opener: Song, closer: Song, options: Options) -> Bool {
     and time_between(opener, closer, options.limit) >= 0
 }
 
-fn choose_songs(listed: [Song], options: Options) -> Choice {
+// Whether each skip is listed, and isn't a song that has to be played.
+spec fn can_honor(listed: [Song], opener: Song, closer: Song, options: Options) -> Bool {
+  are_pins(opener, closer, options)
+    and are_listed(options.skips, listed)
+    and not is_named(opener, options.skips)
+    and not is_named(closer, options.skips)
+}
+
+data Selection { choice: Choice, skipped: List<Song> }
+
+fn choose_songs(listed: [Song], options: Options) -> Selection {
   proved require has_no_repeats(listed)
 
-  // Pins that can be honored are never refused.
+  // Options that can be honored are never refused.
   claim if fails {
     every opener in listed {
-      every closer in listed { not are_pins(opener, closer, options) }
+      every closer in listed { not can_honor(listed, opener, closer, options) }
     }
   }
 
   // The set has the leader's pins and limit, and the rest of it is chosen from the top of the list.
   claim if succeeds {
-    set = result.lineup.songs
+    set = result.choice.lineup.songs
     opener = set[0]
     closer = set[set.size - 1]
-    others = listed.filter(song => song != opener and song != closer)
-    are_pins(opener, closer, options)
-      and result.lineup.limit == options.limit
+    others =
+      listed.filter(song => song != opener and song != closer and not is_named(song, options.skips))
+    can_honor(listed, opener, closer, options)
+      and result.choice.lineup.limit == options.limit
       and set
         == [opener] + preferred(others, time_between(opener, closer, options.limit)) + [closer]
   }
 
-  // Each listed song is either played or left out, and no title is played twice.
   claim if succeeds {
-    is_permutation(result.lineup.songs + result.left_out, listed)
+    result.skipped == listed.filter(song => is_named(song, options.skips))
   }
 
-  claim if succeeds { has_no_repeats(result.lineup.songs + result.left_out) }
+  // Each listed song is played, left out or skipped, and no title is played twice.
+  claim if succeeds {
+    all = result.choice.lineup.songs + result.choice.left_out + result.skipped
+    is_permutation(all, listed) and has_no_repeats(all)
+  }
 
   opener = find_pin(listed, "opener", options.opener)
   closer = find_pin(listed, "closer", options.closer)
@@ -95,7 +117,15 @@ fn choose_songs(listed: [Song], options: Options) -> Choice {
     fail Failure.bad_input("the opener and the closer are the same song")
   }
 
-  others = listed.filter(song => song != opener and song != closer)
+  skipped = find_songs(listed, options.skips)
+  var settled = Set.of([opener, closer])
+  for song in skipped {
+    if not settled.add(song) {
+      fail Failure.bad_input("\"{song.title}\" can't be both played and skipped")
+    }
+  }
+
+  others = listed.filter(song => not settled.has(song))
 
   // Each pin is listed once, so the filter drops nothing else.
   proof {
@@ -103,24 +133,27 @@ fn choose_songs(listed: [Song], options: Options) -> Choice {
     songs.listed_once(listed, closer)
   }
 
-  prove is_permutation([opener] + others + [closer], listed)
-  lineup.choose(opener, closer, others, options.limit) catch _ {
+  prove is_permutation([opener] + others + [closer] + skipped, listed)
+  choice = lineup.choose(opener, closer, others, options.limit) catch _ {
     fail Failure.bad_input(
       "the opener ({opener.length}) and the closer ({closer.length}) don't fit in {options.limit}"
     )
   }
+
+  Selection { choice, skipped }
 }
 
 fn run(options: Options) {
   // The sheet is of the songs that were chosen from this list, with these options.
   claim before choose_songs(listed, given) { read_songs returned listed and given == options }
-  claim before sheet.render(best, left_out) {
-    last choose_songs returned choice
-      and best.order.lineup == choice.lineup
-      and left_out == choice.left_out
+  claim before sheet.render(best, left_out, skipped) {
+    last choose_songs returned selection
+      and best.order.lineup == selection.choice.lineup
+      and left_out == selection.choice.left_out
+      and skipped == selection.skipped
   }
 
-  choice = choose_songs(read_songs(options.file), options)
+  Selection { choice, skipped } = choose_songs(read_songs(options.file), options)
   plan = Plan {
     chains: options.chains,
     rounds: options.rounds,
@@ -134,7 +167,7 @@ fn run(options: Options) {
     fail Failure.unfinished("the search was interrupted")
   }
 
-  io.with_stdout(add => add(sheet.render(best, choice.left_out))) catch e {
+  io.with_stdout(add => add(sheet.render(best, choice.left_out, skipped))) catch e {
     fail Failure.unfinished("the output is incomplete: {e.text()}")
   }
 }

@@ -342,3 +342,61 @@ test "pins that differ only in their apostrophes are the same song" with scenari
       == refusal("the opener and the closer are the same song")
   })
 }
+
+// Like `run_on`, with the pins of README.md and any other options.
+fn run_gig(list_text: Str, options: Str) -> CommandResult {
+  write_file("songs.csv", list_text)
+  pins = `--opener "Lights Up" --closer "Last Train Home"`
+  run_command("songs.csv {pins} {options} --chains 1 --seed 1")
+}
+
+test "skipped songs aren't played, and are listed once each in the list's order" with scenarios {
+  listed = """
+    title,key,tempo,length
+    Lights Up,G,124,3:20
+    Last Train Home,E,168,4:45
+    Copper Moon,Am,92,4:10
+    Paper Boats,D,108,3:35
+    Red Diesel,E,152,3:05
+    Slow River,F,72,5:00
+    Northbound,A,138,3:40
+    Kitchen Radio,C,116,2:55
+    Sunday Shoes,F,112,2:45
+    """
+
+  sheet = """
+    #  Title            Key  BPM  Length  Cost  = key  + tempo  + energy
+    1  Lights Up        G    124    3:20
+    2  Kitchen Radio    C    116    2:55    49     10        7        32
+    3  Copper Moon      Am    92    4:10   250      0       58       192
+    4  Paper Boats      D    108    3:35    66     40       26         0
+    5  Northbound       A    138    3:40   100     10       90         0
+    6  Red Diesel       E    152    3:05    30     10       20         0
+    7  Last Train Home  E    168    4:45    26      0       26         0
+
+    Total cost: 521
+    Length: 25:30 of 29:00
+    Found by: chain 1
+
+    Skipped:
+      Slow River (5:00)
+      Sunday Shoes (2:45)
+
+    """
+
+  with_tool(() => {
+    options = `--limit 29:00 --skip "Sunday Shoes" --skip "slow river"` + ` --skip "Slow River"`
+    expect run_gig(listed, options) == CommandResult { stdout: sheet }
+  })
+}
+
+test "a skip that's unknown, or that's a pin, is refused" with scenarios {
+  with_tool(() => {
+    expect run_command("{pinned} --limit 20:00 --skip Two --skip 'No, Never'")
+      == refusal(`the song "No, Never" isn't in the list`)
+    expect run_command("{pinned} --limit 20:00 --skip FIRST")
+      == refusal(`"First" can't be both played and skipped`)
+    expect run_command("{pinned} --limit 20:00 --skip Two --skip last")
+      == refusal(`"Last" can't be both played and skipped`)
+  })
+}

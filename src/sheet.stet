@@ -21,7 +21,7 @@ const alignments: List<unicode.Align> = [
   :right,
 ]
 
-pub fn render(best: Report, left_out: [Song]) -> Text {
+pub fn render(best: Report, left_out: [Song], skipped: [Song]) -> Text {
   set = best.order.songs
   rows = [headings] + List.filled_by(set.size, at => row(set, at))
   played = lengths.format(set.sum(song => song.length.seconds))
@@ -30,11 +30,17 @@ pub fn render(best: Report, left_out: [Song]) -> Text {
   sheet.add("\nTotal cost: {best.order.cost}\n")
   sheet.add("Length: {played} of {best.order.lineup.limit}\n")
   sheet.add("Found by: chain {best.chain}\n")
-  if not left_out.is_empty() { sheet.add("\nLeft out for lack of time:\n") }
+  sheet.add(section("Left out for lack of time", left_out))
+  sheet.add(section("Skipped", skipped))
+  sheet
+}
+
+fn section(heading: Str, songs: [Song]) -> Text {
+  if songs.is_empty() { return "" }
 
   // A table cleans these titles just as it does the set's. Its empty first column is the indent.
-  sheet.add(unicode.format_table(left_out.map(song => ["", "{song.title} ({song.length})"]), []))
-  sheet
+  rows: List<List<Text>> = songs.map(song => ["", "{song.title} ({song.length})"])
+  "\n{heading}:\n{unicode.format_table(rows, [])}"
 }
 
 // A song, and the cost of the transition into it.

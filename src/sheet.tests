@@ -10,7 +10,7 @@ fn found_by_chain_2(set: [Song]) -> Report {
 test "the sheet has the order, each transition's cost and the chain" {
   best =
     found_by_chain_2([song("Déjà Vu", "C", 120), song("Two", "Bm", 105), song("End", "D", 125)])
-  expect render(best, [song("Epic", seconds: 4000)]) == """
+  expect render(best, [song("Epic", seconds: 4000)], [song("Stale")]) == """
     #  Title    Key  BPM  Length  Cost  = key  + tempo  + energy
     1  Déjà Vu  C    120    3:00
     2  Two      Bm   105    3:00   243     40       23       180
@@ -23,17 +23,24 @@ test "the sheet has the order, each transition's cost and the chain" {
     Left out for lack of time:
       Epic (1:06:40)
 
+    Skipped:
+      Stale (3:00)
+
     """
 }
 
 test "a title can't send escapes to the terminal" {
-  sheet = render(found_by_chain_2([song("a\u{1b}[2J"), song("b")]), [song("c\u{1b}[2J")])
+  best = found_by_chain_2([song("a\u{1b}[2J"), song("b")])
+  sheet = render(best, [song("c\u{1b}[2J")], [song("d\u{1b}[2J")])
   expect not sheet.contains("\u{1b}")
 }
 
-test "a title reads the same whether it's played or left out" {
+test "a title reads the same whether it's played, left out or skipped" {
   // Text that's copied from a right-to-left document often has one of these invisible marks.
   marked = song("{each("\u{200e}", "\u{200f}", "\u{61c}")}שלום")
-  expect render(found_by_chain_2([marked, song("b")]), []).contains("\n1  שלום  ")
-  expect render(found_by_chain_2([song("a"), song("b")]), [marked]).ends_with("\n  שלום (3:00)\n")
+  expect render(found_by_chain_2([marked, song("b")]), [], []).contains("\n1  שלום  ")
+
+  best = found_by_chain_2([song("a"), song("b")])
+  expect render(best, [marked], []).ends_with("\n  שלום (3:00)\n")
+  expect render(best, [], [marked]).ends_with("\n  שלום (3:00)\n")
 }

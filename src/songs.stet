@@ -42,6 +42,16 @@ fn title_key(title: Str) -> Text {
 
 pub spec fn has_title(song: Song, title: Str) -> Bool { title_key(song.title) == title_key(title) }
 
+pub spec fn is_named(song: Song, titles: [Text]) -> Bool {
+  any title in titles { has_title(song, title) }
+}
+
+pub spec fn are_listed(titles: [Text], songs: [Song]) -> Bool {
+  every title in titles {
+    any song in songs { has_title(song, title) }
+  }
+}
+
 pub spec fn has_no_repeats(songs: [Song]) -> Bool {
   songs.all_distinct(song => title_key(song.title))
 }
@@ -124,6 +134,26 @@ pub fn find(songs: [Song], title: Str) -> Size? {
 
   wanted = title_key(title)
   songs.find_where(song => title_key(song.title) == wanted)
+}
+
+pub data UnknownTitle { title: Text }
+
+// Returns the songs with these titles, once each, in the order that they're listed.
+pub fn find_all(songs: [Song], titles: [Text]) -> List<Song> {
+  claim succeeds == are_listed(titles, songs)
+  claim if succeeds { result == songs.filter(song => is_named(song, titles)) }
+
+  // Working out a key for each song of a long list takes time.
+  if titles.is_empty() { return [] }
+
+  wanted = Set.of(titles.map(title => title_key(title)))
+  named = songs.filter(song => wanted.has(title_key(song.title)))
+  found = Set.of(named.map(song => title_key(song.title)))
+  for title in titles {
+    if not found.has(title_key(title)) { fail UnknownTitle { title } }
+  }
+
+  named
 }
 
 pub proof fn listed_once(songs: [Song], song: Song) {
