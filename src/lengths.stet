@@ -26,11 +26,11 @@ pub Length is FromText {
 }
 
 // Writes m:ss, or h:mm:ss from an hour up.
-pub fn format(seconds: Int) -> Text {
+pub fn format(seconds: i128) -> Text {
   require seconds >= 0
 
   minutes = seconds / 60
-  last_part = (seconds % 60).zero_pad(2)
+  last_part = Int(seconds % 60).zero_pad(2)
   if minutes < 60 { return "{minutes}:{last_part}" }
-  "{minutes / 60}:{(minutes % 60).zero_pad(2)}:{last_part}"
+  "{minutes / 60}:{Int(minutes % 60).zero_pad(2)}:{last_part}"
 }

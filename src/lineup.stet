@@ -27,54 +27,57 @@ spec fn time_given_to(songs: [Song], set: [Song]) -> Int {
 
 pub data Choice { lineup: Lineup, left_out: List<Song> }
 
-// The opener and the closer alone run over the limit.
-pub data PinsTooLong {}
+// What runs over the limit: the pins alone, or the pins and the musts, which take so many seconds.
+pub type TooLong = pins | musts(seconds: i128)
 
-// Takes the opener and the closer, and then each of the others that still fits, from the top.
-pub fn choose(opener: Song, closer: Song, others: [Song], limit: Length) -> Choice {
-  claim fails == (opener.length.seconds + closer.length.seconds > limit.seconds)
+// A lineup of just the songs that have to be played.
+pub fn Lineup.new(opener: Song, closer: Song, musts: [Song], limit: Length) -> Lineup {
+  claim fails == (playing_time(musts) > time_between(opener, closer, limit))
   claim if succeeds {
-    result.lineup.limit == limit
-      and result.lineup.songs.first() == opener
-      and result.lineup.songs.last() == closer
+    result.limit == limit and result.songs == [opener] + musts + [closer]
   }
+
+  if opener.length.seconds > limit.seconds - closer.length.seconds { fail TooLong.pins }
+
+  songs: List<Song> = [opener] + musts + [closer]
+  seconds = songs.sum(song => i128(song.length.seconds))
+  if seconds > limit.seconds { fail TooLong.musts(seconds) }
+  Lineup { songs, limit }
+}
+
+// Adds each of the others that still fits, from the top.
+pub fn Lineup.filled_from_top(self, others: [Song]) -> Choice {
+  spec closer_at = @songs.size - 1
+  spec seconds = @limit.seconds - playing_time(@songs)
+  claim result.lineup.limit == @limit
+    and result.lineup.songs.first() == @songs.first()
+    and result.lineup.songs.last() == @songs.last()
 
   // Each song is either chosen or left out, and there's no time for any that's left out.
-  claim if succeeds {
-    is_permutation(result.lineup.songs + result.left_out, [opener] + others + [closer])
+  claim is_permutation(result.lineup.songs + result.left_out, @songs + others)
+  claim every song in result.left_out {
+    playing_time(result.lineup.songs) + song.length.seconds > @limit.seconds
   }
 
-  claim if succeeds {
-    every song in result.left_out {
-      playing_time(result.lineup.songs) + song.length.seconds > limit.seconds
-    }
-  }
-
-  claim if succeeds {
-    result.lineup.songs
-      == [opener] + preferred(others, time_between(opener, closer, limit)) + [closer]
-  }
+  claim result.lineup.songs
+    == @songs[..closer_at] + preferred(others, seconds) + [@songs[closer_at]]
 
   // No song loses its place to one that's listed below it: those above had already used the time.
-  claim if succeeds {
-    every at, song in others {
-      result.lineup.songs.has(song)
-        or time_given_to(others[..at], result.lineup.songs) + song.length.seconds
-          > time_between(opener, closer, limit)
-    }
+  claim every at, song in others {
+    result.lineup.songs.has(song)
+      or time_given_to(others[..at], result.lineup.songs) + song.length.seconds > seconds
   }
 
-  if opener.length.seconds > limit.seconds - closer.length.seconds { fail PinsTooLong {} }
-
-  var spare = limit.seconds - opener.length.seconds - closer.length.seconds
-  var chosen: List<Song> = [opener], left_out = List<Song>()
+  var spare = @limit.seconds - @songs.sum(song => song.length.seconds)
+  var chosen = copy @songs, left_out = List<Song>()
+  closer = chosen.remove(chosen.size - 1)
   for at, song in others {
-    invariant playing_time(chosen) + closer.length.seconds + spare == limit.seconds
-    invariant is_permutation(chosen + left_out, [opener] + others[..at])
-    invariant chosen == [opener] + preferred(others[..at], time_between(opener, closer, limit))
+    invariant playing_time(chosen) + closer.length.seconds + spare == @limit.seconds
+    invariant is_permutation(chosen + left_out, @songs[..closer_at] + others[..at])
+    invariant chosen == @songs[..closer_at] + preferred(others[..at], seconds)
 
     // The spare time only shrinks, so a song that didn't fit never will.
-    invariant every skipped in left_out { skipped.length.seconds > spare }
+    invariant every passed in left_out { passed.length.seconds > spare }
 
     if song.length.seconds <= spare {
       spare -= song.length.seconds
@@ -85,8 +88,8 @@ pub fn choose(opener: Song, closer: Song, others: [Song], limit: Length) -> Choi
   }
 
   chosen.push(closer)
-  proof only_higher_songs_displace(others, time_between(opener, closer, limit), chosen)
-  Choice { lineup: Lineup { songs: chosen, limit }, left_out }
+  proof only_higher_songs_displace(others, seconds, chosen)
+  Choice { lineup: Lineup { songs: chosen, limit: @limit }, left_out }
 }
 
 proof fn only_higher_songs_displace(songs: [Song], seconds: Int, set: [Song]) {

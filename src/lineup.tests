@@ -1,9 +1,9 @@
 import ./samples { song, titles }
 
 // Chooses among songs of 200, 300 and 100 seconds, between pins that take 360.
-fn choose_within(limit: Length) -> Choice {
+fn choose_within(limit: Length, musts: [Song] = []) -> Choice {
   others = [song("a", seconds: 200), song("b", seconds: 300), song("c", seconds: 100)]
-  choose(song("open"), song("close"), others, limit)
+  Lineup.new(song("open"), song("close"), musts, limit).filled_from_top(others)
 }
 
 test "songs that fill the limit exactly are all chosen" {
@@ -23,12 +23,28 @@ test "a short song still gets in after a long one didn't fit" {
 
 test "the pins alone have to fit" {
   expect titles(choose_within(Length { seconds: 360 }).lineup.songs) == "open close"
-  expect choose_within(Length { seconds: 359 }) fails PinsTooLong {}
+  expect choose_within(Length { seconds: 359 }) fails TooLong.pins
+}
+
+test "musts get their time before the top of the list does" {
+  choice = choose_within(Length { seconds: 660 }, [song("must", seconds: 101)])
+  expect titles(choice.lineup.songs) == "open must c close" and titles(choice.left_out) == "a b"
+}
+
+test "musts may fill the limit exactly, and are only blamed if the pins fit" {
+  musts = [song("x", seconds: 10), song("y", seconds: 30)]
+  expect titles(choose_within(Length { seconds: 400 }, musts).lineup.songs) == "open x y close"
+  expect choose_within(Length { seconds: each(360, 399) }, musts) fails TooLong.musts(400)
+  expect choose_within(Length { seconds: 359 }, musts) fails TooLong.pins
 }
 
 test "huge lengths don't overflow" {
   most = Int.max_value()
   huge = song("huge", seconds: most)
-  expect choose(huge, huge, [], Length { seconds: most }) fails PinsTooLong {}
-  expect choose(song("open"), song("close"), [huge], Length { seconds: most }).left_out == [huge]
+  limit = Length { seconds: most }
+  expect Lineup.new(huge, huge, [], limit) fails TooLong.pins
+  expect choose_within(limit, [huge, huge]) fails TooLong.musts(18_446_744_073_709_551_974)
+
+  pins = Lineup.new(song("open"), song("close"), [], limit)
+  expect pins.filled_from_top([huge]).left_out == [huge]
 }

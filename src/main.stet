@@ -4,7 +4,7 @@ import io
 import system
 import ./keeper { Patience }
 import ./lengths { Length }
-import ./lineup { Choice, preferred, time_between }
+import ./lineup { Choice, Lineup, playing_time, preferred, time_between }
 import ./search { ChainCount, Exchange, Plan, Rounds }
 import ./sheet
 import ./songs { Song, are_listed, has_no_repeats, has_title, is_named }
@@ -16,6 +16,7 @@ data Options {
   opener: Text,             // the title of the first song
   closer: Text,             // the title of the last song
   limit: Length,            // the longest that the set may be, as 45:00 or 1:30:00
+  musts: List<Text>,        // a song that's always played
   skips: List<Text>,        // a song that's never played
   chains: ChainCount = 8,   // how many chains search at once
   rounds: Rounds = 200,     // how long each chain searches. It reports after each round
@@ -29,6 +30,7 @@ Options is cli.Cli {
   opener as "--opener TITLE",
   closer as "--closer TITLE",
   limit as "--limit LENGTH",
+  musts as "--must TITLE",
   skips as "--skip TITLE",
   verbose as "-v --verbose"
 }
@@ -61,12 +63,29 @@ spec fn are_pins(opener: Song, closer: Song, options: Options) -> Bool {
     and time_between(opener, closer, options.limit) >= 0
 }
 
-// Whether each skip is listed, and isn't a song that has to be played.
+// The musts, apart from any that's a pin as well.
+spec fn musts_of(listed: [Song], opener: Song, closer: Song, options: Options) -> [Song] {
+  listed.filter(song => song != opener and song != closer and is_named(song, options.musts))
+}
+
+// The songs that no option names.
+spec fn others_of(listed: [Song], opener: Song, closer: Song, options: Options) -> [Song] {
+  listed.filter(song => {
+    song != opener
+      and song != closer
+      and not is_named(song, options.musts)
+      and not is_named(song, options.skips)
+  })
+}
+
+// Whether every title is listed, no song is both played and skipped, and the musts fit.
 spec fn can_honor(listed: [Song], opener: Song, closer: Song, options: Options) -> Bool {
+  musts = musts_of(listed, opener, closer, options)
   are_pins(opener, closer, options)
+    and are_listed(options.musts, listed)
     and are_listed(options.skips, listed)
-    and not is_named(opener, options.skips)
-    and not is_named(closer, options.skips)
+    and every song in [opener] + musts + [closer] { not is_named(song, options.skips) }
+    and playing_time(musts) <= time_between(opener, closer, options.limit)
 }
 
 data Selection { choice: Choice, skipped: List<Song> }
@@ -81,17 +100,18 @@ fn choose_songs(listed: [Song], options: Options) -> Selection {
     }
   }
 
-  // The set has the leader's pins and limit, and the rest of it is chosen from the top of the list.
+  // The set has the leader's pins, musts and limit, and the rest is chosen from the top of the
+  // list.
   claim if succeeds {
     set = result.choice.lineup.songs
     opener = set[0]
     closer = set[set.size - 1]
-    others =
-      listed.filter(song => song != opener and song != closer and not is_named(song, options.skips))
+    musts = musts_of(listed, opener, closer, options)
+    others = others_of(listed, opener, closer, options)
+    spare = time_between(opener, closer, options.limit) - playing_time(musts)
     can_honor(listed, opener, closer, options)
       and result.choice.lineup.limit == options.limit
-      and set
-        == [opener] + preferred(others, time_between(opener, closer, options.limit)) + [closer]
+      and set == [opener] + musts + preferred(others, spare) + [closer]
   }
 
   claim if succeeds {
@@ -117,8 +137,9 @@ fn choose_songs(listed: [Song], options: Options) -> Selection {
     fail Failure.bad_input("the opener and the closer are the same song")
   }
 
+  musts = find_songs(listed, options.musts).filter(song => song != opener and song != closer)
   skipped = find_songs(listed, options.skips)
-  var settled = Set.of([opener, closer])
+  var settled = Set.of([opener] + musts + [closer])
   for song in skipped {
     if not settled.add(song) {
       fail Failure.bad_input("\"{song.title}\" can't be both played and skipped")
@@ -133,14 +154,17 @@ fn choose_songs(listed: [Song], options: Options) -> Selection {
     songs.listed_once(listed, closer)
   }
 
-  prove is_permutation([opener] + others + [closer] + skipped, listed)
-  choice = lineup.choose(opener, closer, others, options.limit) catch _ {
-    fail Failure.bad_input(
-      "the opener ({opener.length}) and the closer ({closer.length}) don't fit in {options.limit}"
-    )
+  prove is_permutation([opener] + musts + [closer] + others + skipped, listed)
+  required = Lineup.new(opener, closer, musts, options.limit) catch too_long {
+    culprits = match too_long {
+      :pins => "the opener ({opener.length}) and the closer ({closer.length})"
+      :musts(seconds) => "the songs that must be played ({lengths.format(seconds)})"
+    }
+
+    fail Failure.bad_input("{culprits} don't fit in {options.limit}")
   }
 
-  Selection { choice, skipped }
+  Selection { choice: required.filled_from_top(others), skipped }
 }
 
 fn run(options: Options) {

@@ -400,3 +400,79 @@ test "a skip that's unknown, or that's a pin, is refused" with scenarios {
       == refusal(`"Last" can't be both played and skipped`)
   })
 }
+
+test "musts get their time first, and once, however often they're named" with scenarios {
+  listed = """
+    title,key,tempo,length
+    Lights Up,G,124,3:20
+    Last Train Home,E,168,4:45
+    Copper Moon,Am,92,4:10
+    Paper Boats,D,108,3:35
+    Red Diesel,E,152,3:05
+    Slow River,F,72,5:00
+    Don’t Look Down,A,138,3:40
+    Kitchen Radio,C,116,2:55
+    Wildfire,F#m,146,3:50
+    """
+
+  sheet = """
+    #  Title            Key  BPM  Length  Cost  = key  + tempo  + energy
+    1  Lights Up        G    124    3:20
+    2  Copper Moon      Am    92    4:10   267     10      103       154
+    3  Don’t Look Down  A    138    3:40   302     90      212         0
+    4  Wildfire         F#m  146    3:50     7      0        7         0
+    5  Red Diesel       E    152    3:05    14     10        4         0
+    6  Last Train Home  E    168    4:45    26      0       26         0
+
+    Total cost: 616
+    Length: 22:50 of 23:00
+    Found by: chain 1
+
+    Left out for lack of time:
+      Paper Boats (3:35)
+      Slow River (5:00)
+      Kitchen Radio (2:55)
+
+    """
+
+  with_tool(() => {
+    options = `--limit 23:00 --must Wildfire --must "don't look down"`
+      + ` --must WILDFIRE --must "Lights Up"`
+    expect run_gig(listed, options) == CommandResult { stdout: sheet }
+  })
+}
+
+test "a must can't be skipped, however its title is typed" with scenarios {
+  listed = """
+    title,key,tempo,length
+    Lights Up,G,124,3:20
+    Last Train Home,E,168,4:45
+    Copper Moon,Am,92,4:10
+    Paper Boats,D,108,3:35
+    Don’t Look Down,A,138,3:40
+    """
+
+  with_tool(() => {
+    options = `--limit 30:00 --must "Don’t Look Down" --skip "don't look down"`
+    expect run_gig(listed, options) == refusal(`"Don’t Look Down" can't be both played and skipped`)
+  })
+}
+
+test "a must that's unknown, or that there's no time for, is refused" with scenarios {
+  with_tool(() => {
+    expect run_command("{pinned} --limit 20:00 --must Two --must Nope")
+      == refusal(`the song "Nope" isn't in the list`)
+    expect run_command("{pinned} --limit 18:44 --must Epic --must epic --must Last")
+      == refusal("the songs that must be played (18:45) don't fit in 18:44")
+    expect run_command("{pinned} --limit 6:44 --must Epic")
+      == refusal("the opener (3:15) and the closer (3:30) don't fit in 6:44")
+  })
+}
+
+test "musts that are too long to add up in 64 bits are refused like any others" with scenarios {
+  with_tool(() => {
+    write_file("songs.csv", "{list}\nA,C,60,2000000000000000:00:00\nB,C,60,2000000000000000:00:00")
+    expect run_command("{pinned} --limit 20:00 --must A --must B")
+      == refusal("the songs that must be played (4000000000000000:06:45) don't fit in 20:00")
+  })
+}

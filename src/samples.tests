@@ -21,11 +21,11 @@ pub fn titles(songs: [Song]) -> Text { songs.map(each_song => each_song.title).j
 pub fn lineup_of(songs: [Song]) -> Frozen<Lineup> {
   closer_at = songs.size - 1
   limit = Length { seconds: songs.sum(each_song => each_song.length.seconds) }
-  choice = lineup.choose(songs[0], songs[closer_at], songs[1..closer_at], limit) catch _ {
+  whole = Lineup.new(songs[0], songs[closer_at], songs[1..closer_at], limit) catch _ {
     panic("the limit has room for every song")
   }
 
-  Frozen.of(choice.lineup)
+  Frozen.of(whole)
 }
 
 // A lineup of songs with random keys and tempos, which are titled 0, 1, 2 and so on.
