@@ -1,11 +1,35 @@
-// Which songs are in the set. That's settled before the search, which only reorders them.
+// Which songs are sure to be in the set, and which others the search may pick from.
 import ./lengths { Length }
 import ./songs { Song }
 
-// The chosen songs, with the opener first and the closer last.
-pub type Lineup { pub readonly songs: List<Song>, pub readonly limit: Length }
+pub type Lineup {
+  pub readonly songs: List<Song>,  // Every set has these, with the first and the last in place.
+  // The search picks among these. Shorter ones are first.
+  pub readonly candidates: List<Song> = [],
+  pub readonly limit: Length,
+}
   claim @songs.size >= 2
   claim playing_time(@songs) <= @limit.seconds
+  claim @candidates.map(song => song.length.seconds).is_sorted()
+
+// Whether the set has the pins in place, all of the lineup's songs, and otherwise only candidates,
+// none of them more often than the lineup does.
+pub spec fn Lineup.allows(self, set: [Song]) -> Bool {
+  set.size >= 2
+    and set.first() == @songs.first()
+    and set.last() == @songs.last()
+    and every song: Song {
+      @songs.count_of(song) <= set.count_of(song)
+        and set.count_of(song) <= @songs.count_of(song) + @candidates.count_of(song)
+    }
+}
+
+// Whether the set has each of these songs that there's time for.
+pub spec fn is_full(set: [Song], songs: [Song], limit: Length) -> Bool {
+  every song in songs {
+    set.has(song) or playing_time(set) + song.length.seconds > limit.seconds
+  }
+}
 
 pub spec fn playing_time(songs: [Song]) -> Int { songs.sum(song => song.length.seconds) }
 
@@ -25,7 +49,22 @@ spec fn time_given_to(songs: [Song], set: [Song]) -> Int {
   songs.sum(song => if set.has(song) { song.length.seconds } else { 0 })
 }
 
-pub data Choice { lineup: Lineup, left_out: List<Song> }
+// `unplaced` has the songs that aren't sure of a place, in the list's order.
+pub data Choice { lineup: Lineup, unplaced: List<Song> }
+
+// The songs that are left out if this set is played.
+pub fn Choice.left_out(self, set: [Song]) -> List<Song> {
+  claim result == @unplaced.filter(song => not set.has(song))
+
+  played = Set.of(set)
+  @unplaced.filter(song => not played.has(song))
+}
+
+pub fn Lineup.spare_seconds(self, set: [Song]) -> Int {
+  claim result == @limit.seconds - playing_time(set)
+
+  @limit.seconds - set.sum(song => song.length.seconds)
+}
 
 // What runs over the limit: the pins alone, or the pins and the musts, which take so many seconds.
 pub type TooLong = pins | musts(seconds: i128)
@@ -50,12 +89,13 @@ pub fn Lineup.filled_from_top(self, others: [Song]) -> Choice {
   spec closer_at = @songs.size - 1
   spec seconds = @limit.seconds - playing_time(@songs)
   claim result.lineup.limit == @limit
+    and result.lineup.candidates.is_empty()
     and result.lineup.songs.first() == @songs.first()
     and result.lineup.songs.last() == @songs.last()
 
   // Each song is either chosen or left out, and there's no time for any that's left out.
-  claim is_permutation(result.lineup.songs + result.left_out, @songs + others)
-  claim every song in result.left_out {
+  claim is_permutation(result.lineup.songs + result.unplaced, @songs + others)
+  claim every song in result.unplaced {
     playing_time(result.lineup.songs) + song.length.seconds > @limit.seconds
   }
 
@@ -68,7 +108,7 @@ pub fn Lineup.filled_from_top(self, others: [Song]) -> Choice {
       or time_given_to(others[..at], result.lineup.songs) + song.length.seconds > seconds
   }
 
-  var spare = @limit.seconds - @songs.sum(song => song.length.seconds)
+  var spare = @spare_seconds(@songs)
   var chosen = copy @songs, left_out = List<Song>()
   closer = chosen.remove(chosen.size - 1)
   for at, song in others {
@@ -89,7 +129,24 @@ pub fn Lineup.filled_from_top(self, others: [Song]) -> Choice {
 
   chosen.push(closer)
   proof only_higher_songs_displace(others, seconds, chosen)
-  Choice { lineup: Lineup { songs: chosen, limit: @limit }, left_out }
+  Choice { lineup: Lineup { songs: chosen, limit: @limit }, unplaced: left_out }
+}
+
+// Leaves the search to pick among the others.
+pub fn Lineup.open_to(self, others: [Song]) -> Choice {
+  claim result.lineup.songs == @songs and result.lineup.limit == @limit
+  claim result.unplaced == others
+  claim is_permutation(
+    result.lineup.candidates,
+    others.filter(song => playing_time(@songs) + song.length.seconds <= @limit.seconds),
+  )
+
+  spare = @spare_seconds(@songs)
+  var candidates = others.filter(song => song.length.seconds <= spare)
+
+  // Titles break the ties, so that nothing depends on a song's place in the list.
+  candidates.sort_by(song => (song.length.seconds, song.title[..]))
+  Choice { lineup: Lineup { songs: @songs, candidates, limit: @limit }, unplaced: others }
 }
 
 proof fn only_higher_songs_displace(songs: [Song], seconds: Int, set: [Song]) {

@@ -8,17 +8,17 @@ fn choose_within(limit: Length, musts: [Song] = []) -> Choice {
 
 test "songs that fill the limit exactly are all chosen" {
   choice = choose_within(Length { seconds: 960 })
-  expect titles(choice.lineup.songs) == "open a b c close" and choice.left_out.is_empty()
+  expect titles(choice.lineup.songs) == "open a b c close" and choice.unplaced.is_empty()
 }
 
 test "one second less drops the song that's listed last" {
   choice = choose_within(Length { seconds: 959 })
-  expect titles(choice.lineup.songs) == "open a b close" and titles(choice.left_out) == "c"
+  expect titles(choice.lineup.songs) == "open a b close" and titles(choice.unplaced) == "c"
 }
 
 test "a short song still gets in after a long one didn't fit" {
   choice = choose_within(Length { seconds: 660 })
-  expect titles(choice.lineup.songs) == "open a c close" and titles(choice.left_out) == "b"
+  expect titles(choice.lineup.songs) == "open a c close" and titles(choice.unplaced) == "b"
 }
 
 test "the pins alone have to fit" {
@@ -28,7 +28,7 @@ test "the pins alone have to fit" {
 
 test "musts get their time before the top of the list does" {
   choice = choose_within(Length { seconds: 660 }, [song("must", seconds: 101)])
-  expect titles(choice.lineup.songs) == "open must c close" and titles(choice.left_out) == "a b"
+  expect titles(choice.lineup.songs) == "open must c close" and titles(choice.unplaced) == "a b"
 }
 
 test "musts may fill the limit exactly, and are only blamed if the pins fit" {
@@ -46,5 +46,13 @@ test "huge lengths don't overflow" {
   expect choose_within(limit, [huge, huge]) fails TooLong.musts(18_446_744_073_709_551_974)
 
   pins = Lineup.new(song("open"), song("close"), [], limit)
-  expect pins.filled_from_top([huge]).left_out == [huge]
+  expect pins.filled_from_top([huge]).unplaced == [huge]
+}
+
+test "the candidates are the songs that fit beside the pins, from the shortest, however listed" {
+  others = [song("b", seconds: 200), song("c", seconds: 201), song("a", seconds: 200), song("d")]
+  pins = Lineup.new(song("open"), song("close"), [], Length { seconds: 560 })
+  expect titles(pins.open_to(others).lineup.candidates) == "d a b"
+  expect titles(pins.open_to(others.reversed()).lineup.candidates) == "d a b"
+  expect titles(pins.open_to(others).left_out([pins.songs[0], others[2], pins.songs[1]])) == "b c d"
 }

@@ -120,7 +120,7 @@ fn choose_songs(listed: [Song], options: Options) -> Selection {
 
   // Each listed song is played, left out or skipped, and no title is played twice.
   claim if succeeds {
-    all = result.choice.lineup.songs + result.choice.left_out + result.skipped
+    all = result.choice.lineup.songs + result.choice.unplaced + result.skipped
     is_permutation(all, listed) and has_no_repeats(all)
   }
 
@@ -173,7 +173,7 @@ fn run(options: Options) {
   claim before sheet.render(best, left_out, skipped) {
     last choose_songs returned selection
       and best.order.lineup == selection.choice.lineup
-      and left_out == selection.choice.left_out
+      and left_out == selection.choice.left_out(best.order.songs)
       and skipped == selection.skipped
   }
 
@@ -191,7 +191,8 @@ fn run(options: Options) {
     fail Failure.unfinished("the search was interrupted")
   }
 
-  io.with_stdout(add => add(sheet.render(best, choice.left_out, skipped))) catch e {
+  left_out = choice.left_out(best.order.songs)
+  io.with_stdout(add => add(sheet.render(best, left_out, skipped))) catch e {
     fail Failure.unfinished("the output is incomplete: {e.text()}")
   }
 }

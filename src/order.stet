@@ -1,8 +1,8 @@
-// An order of the chosen songs. Only this module can make or change one, so the claims on Order
-// cover every order that a chain holds or reports, and the one that's kept.
+// A full set of a lineup's songs, in order. Only this module can make or change one, so the claims
+// on Order cover every order that a chain holds or reports, and the one that's kept.
 import random { Rng }
 import ./costs
-import ./lineup { Lineup, playing_time }
+import ./lineup { Lineup, is_full, playing_time }
 import ./songs { Song }
 
 pub type Order {
@@ -10,19 +10,18 @@ pub type Order {
   pub readonly songs: List<Song>,
   pub readonly cost: Int,
 }
-  claim is_rearrangement(@songs, @lineup.songs)
+  claim @lineup.allows(@songs)
   claim playing_time(@songs) <= @lineup.limit.seconds
+  claim is_full(@songs, @lineup.candidates, @lineup.limit)
   claim @cost == costs.total(@songs)
 
-// Whether the lists have the same songs, as often each, with the same first and the same last.
-spec fn is_rearrangement(a: [Song], b: [Song]) -> Bool {
-  a.size == b.size and is_permutation(a, b) and a.first() == b.first() and a.last() == b.last()
-}
-
+// Fills the set with candidates at random, if there are any, and shuffles it between the pins.
 pub fn Order.shuffled(take lineup: Frozen<Lineup>, edit rng: Rng) -> Order {
   claim result.lineup == old lineup
 
-  var songs = copy lineup.songs
+  var candidates = copy lineup.candidates
+  rng.shuffle(edit candidates)
+  var songs = lineup.filled_from_top(candidates).lineup.songs
   closer_at = songs.size - 1
   rng.shuffle(edit songs[1..closer_at])
   cost = costs.total(songs)

@@ -1,4 +1,4 @@
-import ./samples { lineup_of, random_lineup, song, titles }
+import ./samples { is_full_set, lineup_of, open_lineup, random_lineup, song, titles }
 
 const any_rise = 1_000_000
 
@@ -44,4 +44,17 @@ test "shuffles and random moves each reach every order between the pins, and no 
 
   expect shuffles.size == 24 and walk == shuffles
   expect walk.all(line => line.starts_with("0 ") and line.ends_with(" 5"))
+}
+
+test "a shuffle of an open lineup is a full set, of any size, and every candidate gets a turn" {
+  lineup = open_lineup(12, must_count: each(0, 2), seed: each(0..3))
+  var rng = random.new(1), sizes = Set<Int>(), played = Set<Song>()
+  for _ in 0..100 {
+    order = Order.shuffled(lineup, edit rng)
+    expect is_full_set(order.songs, lineup) and order.cost == costs.total(order.songs)
+    sizes.add(order.songs.size)
+    played.extend(order.songs)
+  }
+
+  expect sizes.size > 1 and played.size == 12
 }
