@@ -6,6 +6,9 @@ import ./order { Move, Order }
 // At the end a chain seldom takes a move that raises the cost by even 1.
 const final_temperature = 0.5
 
+// How often a chain that has candidates tries to trade a song, and not just to reorder its own.
+const trade_chance = 0.5
+
 pub type Chain {
   pub readonly lineup: Frozen<Lineup>,
   pub readonly current: Order,
@@ -36,9 +39,16 @@ pub fn Chain.anneal(edit self, moves: Int, progress: F64) {
   require 0.0 <= progress <= 1.0
 
   temperature = @first_temperature * (final_temperature / @first_temperature).pow(progress)
+  can_trade = not @lineup.candidates.is_empty()
   for _ in 0..moves {
-    move = Move.random(@current.songs.size, edit @rng) else return
-    @current.try_move(move, tolerated_rise(temperature, edit @rng))
+    if can_trade and @rng.chance(trade_chance) and @current.random_newcomer(edit @rng) is some(at) {
+      @current.try_trade(at, tolerated_rise(temperature, edit @rng), edit @rng)
+    } else if Move.random(@current.songs.size, edit @rng) is some(move) {
+      @current.try_move(move, tolerated_rise(temperature, edit @rng))
+    } else if not can_trade {
+      return
+    }
+
     if @current.cost < @best.cost { @best = @current }
   }
 }

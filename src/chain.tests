@@ -1,5 +1,5 @@
 import ./costs
-import ./samples { lineup_of, random_lineup, song, titles }
+import ./samples { is_full_set, lineup_of, open_lineup, random_lineup, song, titles }
 import ./songs { Song }
 
 fn annealed(lineup: Frozen<Lineup>, seed: Int) -> Chain {
@@ -24,6 +24,22 @@ test "a chain finds the best of all orders of a short set" {
   lineup = random_lineup(each(2..=8), seed: each(0..4))
   var songs = copy lineup.songs
   expect annealed(lineup, 1).best.cost == lowest_cost(edit songs, 1)
+}
+
+// Tries every order of every full set that adds candidates from `from` on.
+fn lowest_full_cost(lineup: Lineup, take set: List<Song>, from: Int) -> Int? {
+  if from == lineup.candidates.size {
+    return if is_full_set(set, lineup) { lowest_cost(edit set, 1) } else { none }
+  }
+
+  with_it = set[..1] + [lineup.candidates[from]] + set[1..]
+  [set, with_it].filter_map(next => lowest_full_cost(lineup, next, from + 1)).min()
+}
+
+test "a chain picks the best of all full sets of a short list" {
+  lineup = open_lineup(each(4..=10), must_count: each(0, 1), seed: each(0..4))
+  best = annealed(lineup, 1).best
+  expect is_full_set(best.songs, lineup) and best.cost == lowest_full_cost(lineup, lineup.songs, 0)
 }
 
 test "a chain walks the circle of fifths and speeds up" {

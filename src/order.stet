@@ -4,6 +4,7 @@ import random { Rng }
 import ./costs
 import ./lineup { Lineup, is_full, playing_time }
 import ./songs { Song }
+import ./trades
 
 pub type Order {
   pub readonly lineup: Frozen<Lineup>,
@@ -26,6 +27,32 @@ pub fn Order.shuffled(take lineup: Frozen<Lineup>, edit rng: Rng) -> Order {
   rng.shuffle(edit songs[1..closer_at])
   cost = costs.total(songs)
   Order { lineup, songs, cost }
+}
+
+// Draws a candidate, and returns none if it's already in the set, or if there aren't any.
+pub fn Order.random_newcomer(self, edit rng: Rng) -> Size? {
+  claim if result is some(at) {
+    at < @lineup.candidates.size and not @songs.has(@lineup.candidates[at])
+  }
+
+  if @lineup.candidates.is_empty() { return none }
+  at = rng.below(@lineup.candidates.size)
+  if @songs.has(@lineup.candidates[at]) { none } else { at }
+}
+
+// Trades a candidate into the set, unless that would raise the cost by more than `max_rise`.
+pub fn Order.try_trade(edit self, candidate_at: Size, max_rise: Int, edit rng: Rng) {
+  require candidate_at < @lineup.candidates.size, not @songs.has(@lineup.candidates[candidate_at])
+  claim @lineup == old @lineup
+  claim @cost - old @cost <= max_rise or @songs == old @songs
+
+  var songs = copy @songs
+  trades.trade(@lineup, edit songs, @lineup.candidates[candidate_at], edit rng)
+  cost = costs.total(songs)
+  if cost - @cost <= max_rise {
+    @songs = songs
+    @cost = cost
+  }
 }
 
 // A change to the stretch of songs from `first` to `last`, including both.

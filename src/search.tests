@@ -2,7 +2,7 @@ import concurrency_check { Timing }
 import sim
 import ./costs
 import ./keeper_model { Model }
-import ./samples { random_lineup, ranked_orders }
+import ./samples { is_full_set, open_lineup, random_lineup, ranked_orders }
 
 const small_plan = Plan { chains: 3, rounds: 8, patience: 2, seed: 1, moves_per_round: 4 }
 
@@ -54,6 +54,32 @@ test "a restarted chain goes on from the order that it was handed" {
 
   expect first_orders.size == 3
   expect Seen.exchanges().any(exchange => exchange.report == best)
+}
+
+fn is_latest_report_full() -> Bool {
+  Seen.exchanges().last() is not some(latest)
+    or is_full_set(latest.report.order.songs, latest.report.order.lineup)
+}
+
+test "however chains that pick interleave, each reports full sets, and the kept cost is true" {
+  lineup = open_lineup(14, must_count: 2)
+  best = always(
+    () => is_latest_report_full() and has_kept_cost_never_risen() and is_kept_cost_true(),
+    () => simulate(() => find_best(lineup, small_plan, exchange => Seen.add(exchange))),
+  )
+
+  reports = Seen.exchanges().map(exchange => exchange.report)
+  expect reports.size == 24 and best == reports.sorted_by(report => report.order.cost)[0]
+}
+
+test "a restart hands a chain the best set's songs, as well as their order" {
+  plan = Plan { ..small_plan, moves_per_round: 0 }
+  best = find_best(open_lineup(20), plan, exchange => Seen.add(exchange))
+  for chain in 1..=3 {
+    own = Seen.exchanges().map(exchange => exchange.report).filter(report => report.chain == chain)
+    expect (Set.of(own[0].order.songs) == Set.of(best.order.songs)) == (chain == best.chain)
+    expect own[7].order == best.order
+  }
 }
 
 test "a whole search's replies and new bests are those of the model" {
