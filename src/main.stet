@@ -10,7 +10,8 @@ import ./sheet
 import ./songs { Song, are_listed, has_no_repeats, has_title, is_named }
 
 // Orders a set so that each song flows into the next. FILE is CSV with the columns title, key,
-// tempo and length. If the songs don't all fit, those nearer the top are chosen first.
+// tempo and length. If the songs don't all fit, those nearer the top are chosen first, unless
+// you give --pick.
 data Options {
   file: cli.File,
   opener: Text,             // the title of the first song
@@ -18,6 +19,7 @@ data Options {
   limit: Length,            // the longest that the set may be, as 45:00 or 1:30:00
   musts: List<Text>,        // a song that's always played
   skips: List<Text>,        // a song that's never played
+  pick: Bool,               // let the search choose the other songs, for the smoothest full set
   chains: ChainCount = 8,   // how many chains search at once
   rounds: Rounds = 200,     // how long each chain searches. It reports after each round
   patience: Patience = 20,  // restart a chain after N rounds without improving
@@ -101,9 +103,10 @@ fn choose_songs(listed: [Song], options: Options) -> Selection {
   }
 
   // The set has the leader's pins, musts and limit, and the rest is chosen from the top of the
-  // list.
+  // list. With --pick, the search may choose any of the rest that fit.
   claim if succeeds {
     set = result.choice.lineup.songs
+    candidates = result.choice.lineup.candidates
     opener = set[0]
     closer = set[set.size - 1]
     musts = musts_of(listed, opener, closer, options)
@@ -111,7 +114,12 @@ fn choose_songs(listed: [Song], options: Options) -> Selection {
     spare = time_between(opener, closer, options.limit) - playing_time(musts)
     can_honor(listed, opener, closer, options)
       and result.choice.lineup.limit == options.limit
-      and set == [opener] + musts + preferred(others, spare) + [closer]
+      and if options.pick {
+        set == [opener] + musts + [closer]
+          and is_permutation(candidates, others.filter(song => song.length.seconds <= spare))
+      } else {
+        set == [opener] + musts + preferred(others, spare) + [closer] and candidates.is_empty()
+      }
   }
 
   claim if succeeds {
@@ -164,7 +172,8 @@ fn choose_songs(listed: [Song], options: Options) -> Selection {
     fail Failure.bad_input("{culprits} don't fit in {options.limit}")
   }
 
-  Selection { choice: required.filled_from_top(others), skipped }
+  choice = if options.pick { required.open_to(others) } else { required.filled_from_top(others) }
+  Selection { choice, skipped }
 }
 
 fn run(options: Options) {

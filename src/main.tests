@@ -476,3 +476,210 @@ test "musts that are too long to add up in 64 bits are refused like any others" 
       == refusal("the songs that must be played (4000000000000000:06:45) don't fit in 20:00")
   })
 }
+
+test "--pick chooses the songs that flow best" with scenarios {
+  listed = """
+    title,key,tempo,length
+    Lights Up,G,124,3:20
+    Last Train Home,E,168,4:45
+    Copper Moon,Am,92,4:10
+    Paper Boats,D,108,3:35
+    Red Diesel,E,152,3:05
+    Slow River,F,72,5:00
+    Northbound,A,138,3:40
+    Kitchen Radio,C,116,2:55
+    Salt and Smoke,Dm,84,4:25
+    Half Past June,G,102,3:30
+    Wildfire,F#m,146,3:50
+    Blue Enamel,Bb,76,4:40
+    Dime Store Crown,D,128,3:15
+    """
+
+  sheet = """
+    #  Title             Key  BPM  Length  Cost  = key  + tempo  + energy
+    1  Lights Up         G    124    3:20
+    2  Kitchen Radio     C    116    2:55    49     10        7        32
+    3  Dime Store Crown  D    128    3:15    55     40       15         0
+    4  Northbound        A    138    3:40    20     10       10         0
+    5  Wildfire          F#m  146    3:50     7      0        7         0
+    6  Red Diesel        E    152    3:05    14     10        4         0
+    7  Last Train Home   E    168    4:45    26      0       26         0
+
+    Total cost: 171
+    Length: 24:50 of 27:00
+    Found by: chain 1
+
+    Left out for lack of time:
+      Copper Moon (4:10)
+      Paper Boats (3:35)
+      Slow River (5:00)
+      Salt and Smoke (4:25)
+      Half Past June (3:30)
+      Blue Enamel (4:40)
+
+    """
+
+  with_tool(() => {
+    options = `--limit 27:00 --pick`
+    expect run_gig(listed, options) == CommandResult { stdout: sheet }
+  })
+}
+
+test "--pick works around a must and a skip" with scenarios {
+  listed = """
+    title,key,tempo,length
+    Lights Up,G,124,3:20
+    Last Train Home,E,168,4:45
+    Copper Moon,Am,92,4:10
+    Paper Boats,D,108,3:35
+    Red Diesel,E,152,3:05
+    Slow River,F,72,5:00
+    Northbound,A,138,3:40
+    Kitchen Radio,C,116,2:55
+    Salt and Smoke,Dm,84,4:25
+    Half Past June,G,102,3:30
+    Wildfire,F#m,146,3:50
+    Blue Enamel,Bb,76,4:40
+    Dime Store Crown,D,128,3:15
+    """
+
+  sheet = """
+    #  Title             Key  BPM  Length  Cost  = key  + tempo  + energy
+    1  Lights Up         G    124    3:20
+    2  Copper Moon       Am    92    4:10   241     10      103       128
+    3  Half Past June    G    102    3:30    20     10       10         0
+    4  Paper Boats       D    108    3:35    14     10        4         0
+    5  Dime Store Crown  D    128    3:15    40      0       40         0
+    6  Wildfire          F#m  146    3:50    43     10       33         0
+    7  Last Train Home   E    168    4:45    59     10       49         0
+
+    Total cost: 417
+    Length: 26:25 of 27:00
+    Found by: chain 1
+
+    Left out for lack of time:
+      Red Diesel (3:05)
+      Slow River (5:00)
+      Kitchen Radio (2:55)
+      Salt and Smoke (4:25)
+      Blue Enamel (4:40)
+
+    Skipped:
+      Northbound (3:40)
+
+    """
+
+  with_tool(() => {
+    options = `--limit 27:00 --pick --must "Copper Moon" --skip Northbound`
+    expect run_gig(listed, options) == CommandResult { stdout: sheet }
+  })
+}
+
+test "--pick compares full sets of different sizes, and counts an exact fit" with scenarios {
+  listed = """
+    title,key,tempo,length
+    Lights Up,G,124,3:20
+    Last Train Home,E,168,4:45
+    Long Haul,A,146,8:00
+    Tailwind,D,140,3:05
+    Slow River,F,72,5:00
+    Runaway Mile,B,160,2:50
+    Neon Prairie,A,150,3:45
+    Little Thunder,G,134,3:00
+    """
+
+  sheet = """
+    #  Title            Key  BPM  Length  Cost  = key  + tempo  + energy
+    1  Lights Up        G    124    3:20
+    2  Little Thunder   G    134    3:00    10      0       10         0
+    3  Tailwind         D    140    3:05    14     10        4         0
+    4  Neon Prairie     A    150    3:45    20     10       10         0
+    5  Last Train Home  E    168    4:45    43     10       33         0
+
+    Total cost: 87
+    Length: 17:55 of 17:55
+    Found by: chain 1
+
+    Left out for lack of time:
+      Long Haul (8:00)
+      Slow River (5:00)
+      Runaway Mile (2:50)
+
+    """
+
+  with_tool(() => {
+    options = `--limit 17:55 --pick`
+    expect run_gig(listed, options) == CommandResult { stdout: sheet }
+  })
+}
+
+test "--pick chooses even when there's room for only one song" with scenarios {
+  listed = """
+    title,key,tempo,length
+    Lights Up,G,124,3:20
+    Last Train Home,E,168,4:45
+    Slow River,F,72,5:00
+    Paper Boats,D,108,3:35
+    Wildfire,F#m,146,3:50
+    Northbound,A,138,3:40
+    """
+
+  sheet = """
+    #  Title            Key  BPM  Length  Cost  = key  + tempo  + energy
+    1  Lights Up        G    124    3:20
+    2  Wildfire         F#m  146    3:50    89     40       49         0
+    3  Last Train Home  E    168    4:45    59     10       49         0
+
+    Total cost: 148
+    Length: 11:55 of 13:05
+    Found by: chain 1
+
+    Left out for lack of time:
+      Slow River (5:00)
+      Paper Boats (3:35)
+      Northbound (3:40)
+
+    """
+
+  with_tool(() => {
+    options = `--limit 13:05 --pick`
+    expect run_gig(listed, options) == CommandResult { stdout: sheet }
+  })
+}
+
+test "--pick still refuses musts that don't fit" with scenarios {
+  listed = """
+    title,key,tempo,length
+    Lights Up,G,124,3:20
+    Last Train Home,E,168,4:45
+    Copper Moon,Am,92,4:10
+    Paper Boats,D,108,3:35
+    Red Diesel,E,152,3:05
+    Slow River,F,72,5:00
+    """
+
+  with_tool(() => {
+    options = `--limit 17:14 --pick --must "Slow River" --must "Copper Moon"`
+    expect run_gig(listed, options)
+      == refusal(`the songs that must be played (17:15) don't fit in 17:14`)
+  })
+}
+
+test "--pick changes nothing when every song fits, or none does" with scenarios {
+  with_tool(() => {
+    options = "{pinned} --limit {each("6:45", "9:44", "25:45")} --chains 1 --rounds 2"
+    picked = run_command("{options} --pick")
+    expect picked.exit_code == 0 and picked == run_command(options)
+  })
+}
+
+test "--pick doesn't leave out a song that fits, however much it costs" with scenarios {
+  with_tool(() => {
+    write_file("songs.csv", "{list}\nDirge,F#,40,1:00")
+    options = "{pinned} --pick --skip Epic --chains 1 --rounds 2"
+    expect run_command("{options} --limit 14:44").stdout
+      .ends_with("Left out for lack of time:\n  Dirge (1:00)\n\nSkipped:\n  Epic (12:00)\n")
+    expect run_command("{options} --limit 14:45").stdout
+      .ends_with("Length: 14:45 of 14:45\nFound by: chain 1\n\nSkipped:\n  Epic (12:00)\n")
+  })
+}
