@@ -19,10 +19,19 @@ check() {
 
   "$PROGRAM" songs.csv --opener s7 --closer s3 --limit "$minutes:00" "$@" > sheet
 
-  awk -F '[ ,]+' -v count="$count" -v limit=$((minutes * 60)) -v circle="$circle" '
+  awk -F '[ ,]+' -v count="$count" -v limit=$((minutes * 60)) -v circle="$circle" \
+    -v options="$*" '
     function fail(why) { print count " songs: " why; failed = 1; exit 1 }
     function up(x) { return x > int(x) ? int(x) + 1 : x }
-    BEGIN { split(circle, keys); for (i = 1; i <= 24; i++) place[keys[i]] = (i - 1) % 12 }
+    BEGIN {
+      split(circle, keys)
+      for (i = 1; i <= 24; i++) place[keys[i]] = (i - 1) % 12
+      for (i = split(options, words, " "); i >= 1; i--) {
+        if (words[i] == "--must") is_must[words[i + 1]] = 1
+        if (words[i] == "--skip") is_skip[words[i + 1]] = 1
+        if (words[i] == "--pick") picks = 1
+      }
+    }
     FILENAME == "songs.csv" {
       split($4, clock, ":")
       key[$1] = $2; tempo[$1] = $3; seconds[$1] = clock[1] * 60 + clock[2]
@@ -32,9 +41,13 @@ check() {
     $1 ~ /^[0-9]+$/ {
       order[++size] = $2; printed[size] = $6; played += seconds[$2]; seen[$2]++; is_played[$2] = 1
     }
+    $1 == "Left" || $1 == "Skipped:" { under_skipped = ($1 == "Skipped:"); above = 0 }
     $1 ~ /^s[0-9]+$/ {
       seen[$1]++
-      if (played + seconds[$1] <= limit) fail("there was time for " $1)
+      if (under_skipped != ($1 in is_skip)) fail($1 " is under the wrong heading")
+      if (!under_skipped && played + seconds[$1] <= limit) fail("there was time for " $1)
+      if (substr($1, 2) + 0 < above) fail($1 " is not in the order of the list")
+      above = substr($1, 2) + 0
     }
     $1 == "Total" { printed_total = $3 }
     END {
@@ -43,8 +56,13 @@ check() {
       if (order[1] != "s7" || order[size] != "s3") fail("a pin has moved")
       if (played > limit) fail("the set is too long")
       spare = limit - seconds["s7"] - seconds["s3"]
-      for (i = 1; i <= count; i++) {
-        if (i == 7 || i == 3) continue
+      for (title in is_skip) if (title in is_played) fail(title " was not skipped")
+      for (title in is_must) {
+        if (!(title in is_played)) fail(title " was not played")
+        spare -= seconds[title]
+      }
+      for (i = 1; i <= count && !picks; i++) {
+        if (i == 7 || i == 3 || ("s" i) in is_must || ("s" i) in is_skip) continue
         fits = seconds["s" i] <= spare
         if (fits != (("s" i) in is_played)) fail("s" i " was not given its turn from the top")
         if (fits) spare -= seconds["s" i]
@@ -68,6 +86,17 @@ check 40 90 --patience 1
 check 40 120 --chains 10000 --rounds 1
 check 5000 15000 --rounds 3
 
+# Musts and skips, with the rest chosen from the top or picked, for short sets and for long ones.
+named="$(seq -f '--must s%g' 20 5 40) $(seq -f '--skip s%g' 1 5 36)"
+many="$(seq -f '--must s%g' 10 10 5000) $(seq -f '--skip s%g' 1 10 5000)"
+check 40 90 $named
+check 40 90 $named --pick --patience 1
+check 40 240 $named --pick
+check 40 60 --pick --chains 10000 --rounds 1
+check 5000 15000 $many --rounds 3
+check 5000 15000 $many --pick --rounds 3
+check 100000 90 $named --pick --rounds 20
+
 # One chain has nobody to race with, so a seed repeats its search exactly.
 check 200 600 --chains 1 --rounds 10 --seed 5
 mv sheet first_sheet
@@ -81,6 +110,13 @@ check 200 600 --chains 1 --rounds 10
 mv sheet first_sheet
 check 200 600 --chains 1 --rounds 10
 if cmp -s sheet first_sheet; then echo "two runs with no seed gave the same order"; exit 1; fi
+
+# A song's place in the list gives it no preference: upside down, a seed picks the very same set.
+check 200 60 --pick --chains 1 --rounds 1 --seed 5
+{ head -n 1 songs.csv; tail -n +2 songs.csv | sort -t s -k 2 -n -r; } > reversed.csv
+"$PROGRAM" reversed.csv --opener s7 --closer s3 --limit 60:00 --pick --chains 1 --rounds 1 --seed 5 \
+  > reversed_sheet
+[ "$(sed '/^Left out/q' sheet)" = "$(sed '/^Left out/q' reversed_sheet)" ]
 
 # On real threads, each new best is cheaper than the last, and the sheet names the last of them.
 check 100 600 --rounds 30 --patience 2 --verbose 2> log
