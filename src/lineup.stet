@@ -52,6 +52,12 @@ spec fn time_given_to(songs: [Song], set: [Song]) -> Int {
 // `unplaced` has the songs that aren't sure of a place, in the list's order.
 pub data Choice { lineup: Lineup, unplaced: List<Song> }
 
+// Whether the candidates are just those unplaced songs that there's time for.
+pub spec fn Choice.offers_all_that_fit(self) -> Bool {
+  spare = @lineup.limit.seconds - playing_time(@lineup.songs)
+  is_permutation(@lineup.candidates, @unplaced.filter(song => song.length.seconds <= spare))
+}
+
 // The songs that are left out if this set is played.
 pub fn Choice.left_out(self, set: [Song]) -> List<Song> {
   claim result == @unplaced.filter(song => not set.has(song))
@@ -92,6 +98,8 @@ pub fn Lineup.filled_from_top(self, others: [Song]) -> Choice {
     and result.lineup.candidates.is_empty()
     and result.lineup.songs.first() == @songs.first()
     and result.lineup.songs.last() == @songs.last()
+
+  claim result.offers_all_that_fit()
 
   // Each song is either chosen or left out, and there's no time for any that's left out.
   claim is_permutation(result.lineup.songs + result.unplaced, @songs + others)
@@ -136,10 +144,7 @@ pub fn Lineup.filled_from_top(self, others: [Song]) -> Choice {
 pub fn Lineup.open_to(self, others: [Song]) -> Choice {
   claim result.lineup.songs == @songs and result.lineup.limit == @limit
   claim result.unplaced == others
-  claim is_permutation(
-    result.lineup.candidates,
-    others.filter(song => playing_time(@songs) + song.length.seconds <= @limit.seconds),
-  )
+  claim result.offers_all_that_fit()
 
   spare = @spare_seconds(@songs)
   var candidates = others.filter(song => song.length.seconds <= spare)
@@ -158,5 +163,17 @@ proof fn only_higher_songs_displace(songs: [Song], seconds: Int, set: [Song]) {
 
   if songs.size > 0 {
     only_higher_songs_displace(songs[..songs.size - 1], seconds, set)
+  }
+}
+
+pub proof fn more_songs_take_longer(part: [Song], set: [Song]) {
+  require every song: Song { part.count_of(song) <= set.count_of(song) }
+  claim playing_time(part) <= playing_time(set)
+
+  if part.last() is some(last) {
+    prove set.has(last)
+    if set.find(last) is some(at) {
+      more_songs_take_longer(part[..part.size - 1], set.without(at))
+    }
   }
 }

@@ -23,8 +23,14 @@ pub fn Order.shuffled(take lineup: Frozen<Lineup>, edit rng: Rng) -> Order {
   var candidates = copy lineup.candidates
   rng.shuffle(edit candidates)
   var songs = lineup.filled_from_top(candidates).lineup.songs
+  spec filled = songs
+  prove lineup.allows(filled)
+  prove playing_time(filled) <= lineup.limit.seconds
+  prove is_full(filled, lineup.candidates, lineup.limit)
   closer_at = songs.size - 1
   rng.shuffle(edit songs[1..closer_at])
+  prove is_permutation(songs, filled)
+  prove playing_time(songs) == playing_time(filled)
   cost = costs.total(songs)
   Order { lineup, songs, cost }
 }

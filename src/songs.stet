@@ -167,3 +167,17 @@ pub proof fn title_names_one_song(songs: [Song], song: Song) {
   require has_no_repeats(songs), songs.has(song)
   claim every other in songs { other == song or not has_title(other, song.title) }
 }
+
+pub proof fn part_has_no_repeats(part: [Song], songs: [Song]) {
+  require has_no_repeats(songs), every song: Song { part.count_of(song) <= songs.count_of(song) }
+  claim has_no_repeats(part)
+
+  prove every song in part { songs.has(song) }
+  prove every i in 0..part.size {
+    every j in 0..i { title_key(part[i].title) != title_key(part[j].title) }
+  } by {
+    listed_once(songs, part[i])
+    title_names_one_song(songs, part[i])
+    if part[i] == part[j] { count_of_repeated(part, j, i) }
+  }
+}

@@ -26,6 +26,11 @@ pub fn trade(lineup: Lineup, edit set: List<Song>, newcomer: Song, edit rng: Rng
 
     spare = lineup.spare_seconds(set)
     fitting = lineup.candidates.partition_point(song => song.length.seconds <= spare)
+    prove lineup.candidates.is_partitioned(song => song.length.seconds <= spare)
+    prove every song in lineup.candidates {
+      song.length.seconds > spare or lineup.candidates[..fitting].has(song)
+    }
+
     at = find_from_anywhere(lineup.candidates[..fitting], edit rng, song => not set.has(song))
       else return
     seat(edit set, lineup.candidates[at])
@@ -34,6 +39,12 @@ pub fn trade(lineup: Lineup, edit set: List<Song>, newcomer: Song, edit rng: Rng
 
 // Starts at a random song and goes around, so that it seldom has to look at many.
 fn find_from_anywhere(songs: [Song], edit rng: Rng, is_wanted: fn(Song) -> Bool) -> Size? {
+  claim if result is some(at) {
+    at < songs.size and is_wanted(songs[at])
+  } else {
+    every song in songs { not is_wanted(song) }
+  }
+
   if songs.is_empty() { return none }
   start = rng.below(songs.size)
   if songs[start..].find_where(is_wanted) is some(offset) { return start + offset }
@@ -44,6 +55,9 @@ fn find_from_anywhere(songs: [Song], edit rng: Rng, is_wanted: fn(Song) -> Bool)
 // cost too much, and a chain would stop trading long before it had cooled.
 fn seat(edit set: List<Song>, song: Song) {
   require set.size >= 2
+  claim set.size == (old set).size + 1 and is_permutation(set, old set + [song])
+  claim set.first() == (old set).first() and set.last() == (old set).last()
+  claim playing_time(set) == playing_time(old set) + song.length.seconds
 
   var best_at = 1, lowest = Int.max_value()
   for at in 1..set.size {
