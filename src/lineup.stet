@@ -171,9 +171,14 @@ pub proof fn more_songs_take_longer(part: [Song], set: [Song]) {
   claim playing_time(part) <= playing_time(set)
 
   if part.last() is some(last) {
-    prove set.has(last)
     if set.find(last) is some(at) {
       more_songs_take_longer(part[..part.size - 1], set.without(at))
     }
   }
+}
+
+pub proof fn reordering_keeps_full(reordered: [Song], set: [Song], songs: [Song], limit: Length) {
+  require is_permutation(reordered, set), is_full(set, songs, limit)
+  claim playing_time(reordered) == playing_time(set)
+  claim is_full(reordered, songs, limit)
 }

@@ -2,7 +2,7 @@
 // on Order cover every order that a chain holds or reports, and the one that's kept.
 import random { Rng }
 import ./costs
-import ./lineup { Lineup, is_full, playing_time }
+import ./lineup { Lineup, is_full, playing_time, reordering_keeps_full }
 import ./songs { Song }
 import ./trades
 
@@ -30,7 +30,7 @@ pub fn Order.shuffled(take lineup: Frozen<Lineup>, edit rng: Rng) -> Order {
   closer_at = songs.size - 1
   rng.shuffle(edit songs[1..closer_at])
   prove is_permutation(songs, filled)
-  prove playing_time(songs) == playing_time(filled)
+  proof reordering_keeps_full(songs, filled, lineup.candidates, lineup.limit)
   cost = costs.total(songs)
   Order { lineup, songs, cost }
 }
@@ -84,6 +84,10 @@ pub fn Order.try_move(edit self, move: Move, max_rise: Int) {
   move.apply(edit @songs)
   cost = costs.total(@songs)
   if cost - @cost <= max_rise { @cost = cost } else { move.undo(edit @songs) }
+
+  // The same songs take the same time, so the set is still full.
+  prove is_permutation(@songs, old @songs)
+  proof reordering_keeps_full(@songs, old @songs, @lineup.candidates, @lineup.limit)
 }
 
 fn Move.apply(self, edit songs: [Song]) {

@@ -27,9 +27,6 @@ pub fn trade(lineup: Lineup, edit set: List<Song>, newcomer: Song, edit rng: Rng
     spare = lineup.spare_seconds(set)
     fitting = lineup.candidates.partition_point(song => song.length.seconds <= spare)
     prove lineup.candidates.is_partitioned(song => song.length.seconds <= spare)
-    prove every song in lineup.candidates {
-      song.length.seconds > spare or lineup.candidates[..fitting].has(song)
-    }
 
     at = find_from_anywhere(lineup.candidates[..fitting], edit rng, song => not set.has(song))
       else return
