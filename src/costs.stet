@@ -80,6 +80,7 @@ pub fn total(songs: [Song]) -> Int {
 
   var sum = 0
   for at in 1..songs.size {
+    // The sum so far is that of the transitions before this one.
     invariant sum == range_list(1, at).sum(done => cost_into(songs, done))
 
     sum += transition_into(songs, at).total()

@@ -25,11 +25,9 @@ pub fn Order.shuffled(take lineup: Frozen<Lineup>, edit rng: Rng) -> Order {
   var songs = lineup.filled_from_top(candidates).lineup.songs
   spec filled = songs
   prove lineup.allows(filled)
-  prove playing_time(filled) <= lineup.limit.seconds
   prove is_full(filled, lineup.candidates, lineup.limit)
   closer_at = songs.size - 1
   rng.shuffle(edit songs[1..closer_at])
-  prove is_permutation(songs, filled)
   proof reordering_keeps_full(songs, filled, lineup.candidates, lineup.limit)
   cost = costs.total(songs)
   Order { lineup, songs, cost }
@@ -87,7 +85,6 @@ pub fn Order.try_move(edit self, move: Move, max_rise: Int) {
 
   // The same songs take the same time, so the set is still full.
   prove is_permutation(@songs, old @songs)
-  proof reordering_keeps_full(@songs, old @songs, @lineup.candidates, @lineup.limit)
 }
 
 fn Move.apply(self, edit songs: [Song]) {

@@ -72,6 +72,7 @@ fn run_chain(number: Int, lineup: Frozen<Lineup>, plan: Plan) {
 
   var chain = Chain.new(lineup, random.stream(plan.seed, number))
   for round in 0..plan.rounds {
+    // Neither a round nor a restart gives the chain another lineup.
     invariant chain.lineup == lineup
 
     // Tasks share one core, so the annealing itself goes to a helper thread.
