@@ -1,0 +1,319 @@
+// What the options ask of the listed songs: which are played, skipped or left to the search.
+part of main
+
+fn find_pin(listed: [Song], role: Str, title: Str) -> Song {
+  at = songs.find(listed, title)
+    else fail Failure.bad_input("the {role} \"{title}\" isn't in the list")
+  listed[at]
+}
+
+fn find_songs(listed: [Song], titles: [Text]) -> List<Song> {
+  claim succeeds == are_listed(titles, listed)
+  claim if succeeds { result == listed.filter(song => is_named(song, titles)) }
+
+  songs.find_all(listed, titles) catch unknown {
+    fail Failure.bad_input("the song \"{unknown.title}\" isn't in the list")
+  }
+}
+
+// The musts, apart from any that's a pin as well.
+spec fn musts_of(listed: [Song], opener: Song, closer: Song, options: Options) -> [Song] {
+  listed.filter(song => song != opener and song != closer and is_named(song, options.musts))
+}
+
+// The songs that no option names.
+spec fn others_of(listed: [Song], opener: Song, closer: Song, options: Options) -> [Song] {
+  listed.filter(song => {
+    song != opener
+      and song != closer
+      and not is_named(song, options.musts)
+      and not is_named(song, options.skips)
+  })
+}
+
+// Whether these two songs are the pins, every title is listed, and none is both played and skipped.
+spec fn titles_agree(listed: [Song], opener: Song, closer: Song, options: Options) -> Bool {
+  has_title(opener, options.opener)
+    and has_title(closer, options.closer)
+    and opener != closer
+    and are_listed(options.musts, listed)
+    and are_listed(options.skips, listed)
+    and every song in [opener] + musts_of(listed, opener, closer, options) + [closer] {
+      not is_named(song, options.skips)
+    }
+}
+
+// Whether the limit also has room for the pins and the musts.
+spec fn can_honor(listed: [Song], opener: Song, closer: Song, options: Options) -> Bool {
+  titles_agree(listed, opener, closer, options)
+    and playing_time(musts_of(listed, opener, closer, options))
+      <= time_between(opener, closer, options.limit)
+}
+
+// Each listed song has one of these roles. The lists keep the order of the leader's.
+data Roles {
+  opener: Song,
+  closer: Song,
+  musts: List<Song>,
+  others: List<Song>,
+  skipped: List<Song>,
+}
+
+fn assign_roles(listed: [Song], options: Options) -> Roles {
+  proved require has_no_repeats(listed)
+  claim if fails {
+    every opener in listed {
+      every closer in listed { not titles_agree(listed, opener, closer, options) }
+    }
+  }
+
+  claim if succeeds {
+    listed.has(result.opener)
+      and listed.has(result.closer)
+      and titles_agree(listed, result.opener, result.closer, options)
+      and result.musts == musts_of(listed, result.opener, result.closer, options)
+      and result.others == others_of(listed, result.opener, result.closer, options)
+      and result.skipped == listed.filter(song => is_named(song, options.skips))
+  }
+
+  claim if succeeds {
+    is_permutation(
+      [result.opener] + result.musts + [result.closer] + result.others + result.skipped,
+      listed,
+    )
+  }
+
+  opener = find_pin(listed, "opener", options.opener)
+  closer = find_pin(listed, "closer", options.closer)
+
+  // No other songs could have been meant, so the refusals below are fair.
+  proof {
+    songs.title_names_one_song(listed, opener)
+    songs.title_names_one_song(listed, closer)
+  }
+
+  if opener == closer {
+    fail Failure.bad_input("the opener and the closer are the same song")
+  }
+
+  musts = find_songs(listed, options.musts).filter(song => song != opener and song != closer)
+  proof musts_are_named_songs_less_pins(listed, opener, closer, options)
+  prove musts == musts_of(listed, opener, closer, options)
+  skipped = find_songs(listed, options.skips)
+  is_required = Set.of([opener] + musts + [closer])
+  if skipped.first_where(song => is_required.has(song)) is some(song) {
+    prove is_named(song, options.skips) and ([opener] + musts + [closer]).has(song)
+    prove not titles_agree(listed, opener, closer, options)
+    prove every other in listed {
+      if has_title(other, options.opener) { other == opener }
+    }
+
+    prove every other in listed {
+      if has_title(other, options.closer) { other == closer }
+    }
+
+    fail Failure.bad_input("\"{song.title}\" can't be both played and skipped")
+  }
+
+  prove every song in [opener] + musts + [closer] { listed.has(song) and not skipped.has(song) }
+  prove every song in listed { skipped.has(song) == is_named(song, options.skips) }
+  prove titles_agree(listed, opener, closer, options)
+  is_skipped = Set.of(skipped)
+  others = listed.filter(song => not is_required.has(song) and not is_skipped.has(song))
+  prove every song in listed {
+    musts.has(song) == (song != opener and song != closer and is_named(song, options.musts))
+  }
+
+  prove every song in listed {
+    is_required.has(song) == (song == opener or song == closer or is_named(song, options.musts))
+  }
+
+  prove every song in listed { is_skipped.has(song) == is_named(song, options.skips) }
+  prove others == others_of(listed, opener, closer, options) by {
+    filter_same(
+      listed,
+      song => not is_required.has(song) and not is_skipped.has(song),
+      song => song != opener
+        and song != closer
+        and not is_named(song, options.musts)
+        and not is_named(song, options.skips),
+    )
+  }
+
+  proof each_song_has_one_role(listed, opener, closer, options)
+  Roles { opener, closer, musts, others, skipped }
+}
+
+proof fn musts_are_named_songs_less_pins(
+  listed: [Song],
+  opener: Song,
+  closer: Song,
+  options: Options,
+) {
+  claim musts_of(listed, opener, closer, options)
+    == listed
+      .filter(song => is_named(song, options.musts))
+      .filter(song => song != opener and song != closer)
+}
+
+proof fn each_song_has_one_role(listed: [Song], opener: Song, closer: Song, options: Options) {
+  require has_no_repeats(listed), listed.has(opener), listed.has(closer)
+  require titles_agree(listed, opener, closer, options)
+
+  spec musts = musts_of(listed, opener, closer, options)
+  spec others = others_of(listed, opener, closer, options)
+  spec skipped = listed.filter(song => is_named(song, options.skips))
+  claim is_permutation([opener] + musts + [closer] + others + skipped, listed)
+
+  // Each pin is listed once, so the filters drop nothing else.
+  songs.listed_once(listed, opener)
+  songs.listed_once(listed, closer)
+  prove not is_named(opener, options.skips) and not is_named(closer, options.skips)
+  prove every song in musts { not is_named(song, options.skips) }
+  prove every song: Song {
+    Int(song == opener)
+        + musts.count_of(song)
+        + Int(song == closer)
+        + others.count_of(song)
+        + skipped.count_of(song)
+      == listed.count_of(song)
+  }
+}
+
+data Selection { choice: Choice, skipped: List<Song> }
+
+fn choose_songs(listed: [Song], options: Options) -> Selection {
+  proved require has_no_repeats(listed)
+
+  // Options that can be honored are never refused.
+  claim if fails {
+    every opener in listed {
+      every closer in listed { not can_honor(listed, opener, closer, options) }
+    }
+  }
+
+  // The set has the leader's pins, musts and limit, and the rest is chosen from the top of the
+  // list. With --pick, the search may choose any of the rest that fit.
+  claim if succeeds {
+    set = result.choice.lineup.songs
+    candidates = result.choice.lineup.candidates
+    opener = set[0]
+    closer = set[set.size - 1]
+    musts = musts_of(listed, opener, closer, options)
+    others = others_of(listed, opener, closer, options)
+    spare = time_between(opener, closer, options.limit) - playing_time(musts)
+    can_honor(listed, opener, closer, options)
+      and result.choice.lineup.limit == options.limit
+      and if options.pick {
+        set == [opener] + musts + [closer]
+          and is_permutation(candidates, others.filter(song => song.length.seconds <= spare))
+      } else {
+        set == [opener] + musts + preferred(others, spare) + [closer] and candidates.is_empty()
+      }
+  }
+
+  claim if succeeds {
+    result.skipped == listed.filter(song => is_named(song, options.skips))
+  }
+
+  // Each listed song is played, left out or skipped, and no title is played twice.
+  claim if succeeds {
+    all = result.choice.lineup.songs + result.choice.unplaced + result.skipped
+    is_permutation(all, listed) and has_no_repeats(all)
+  }
+
+  claim if succeeds {
+    result.choice.offers_all_that_fit() and are_listed(options.musts, result.choice.lineup.songs)
+  }
+
+  Roles { opener, closer, musts, others, skipped } = assign_roles(listed, options)
+
+  // No other songs could have been meant, so the refusal below is fair.
+  proof {
+    songs.title_names_one_song(listed, opener)
+    songs.title_names_one_song(listed, closer)
+  }
+
+  required = Lineup.new(opener, closer, musts, options.limit) catch too_long {
+    prove not can_honor(listed, opener, closer, options)
+    culprits = match too_long {
+      :pins => "the opener ({opener.length}) and the closer ({closer.length})"
+      :musts(seconds) => "the songs that must be played ({lengths.format(seconds)})"
+    }
+
+    fail Failure.bad_input("{culprits} don't fit in {options.limit}")
+  }
+
+  choice = if options.pick { required.open_to(others) } else { required.filled_from_top(others) }
+  spec spare = time_between(opener, closer, options.limit) - playing_time(musts)
+  prove spare == required.limit.seconds - playing_time(required.songs)
+  prove required.songs[..required.songs.size - 1] == [opener] + musts
+  prove if options.pick {
+    is_permutation(choice.lineup.candidates, others.filter(song => song.length.seconds <= spare))
+  } else {
+    choice.lineup.songs == [opener] + musts + preferred(others, spare) + [closer]
+  }
+
+  spec all = choice.lineup.songs + choice.unplaced + skipped
+  prove is_permutation(all, listed)
+  proof songs.part_has_no_repeats(all, listed)
+  prove choice.lineup.songs[0] == opener
+    and choice.lineup.songs[choice.lineup.songs.size - 1] == closer
+  prove every song in [opener] + musts + [closer] { choice.lineup.songs.has(song) }
+  prove are_listed(options.musts, choice.lineup.songs)
+  Selection { choice, skipped }
+}
+
+// What the leader is promised of any set, however its songs were chosen.
+spec fn honors(set: [Song], listed: [Song], options: Options) -> Bool {
+  set.size >= 2
+    and has_title(set[0], options.opener)
+    and has_title(set[set.size - 1], options.closer)
+    and are_listed(options.musts, set)
+    and has_no_repeats(set)
+    and playing_time(set) <= options.limit.seconds
+    and (every song in set { listed.has(song) and not is_named(song, options.skips) })
+    and is_full(set, listed.filter(song => not is_named(song, options.skips)), options.limit)
+}
+
+// Whatever the search does with the songs that it's given, no order of them lets the leader down.
+pub proof fn every_order_honors_the_options(order: Order, listed: [Song], options: Options) {
+  require has_no_repeats(listed)
+  claim if choose_songs(listed, options) returns selection {
+    if order.lineup == selection.choice.lineup { honors(order.songs, listed, options) }
+  }
+
+  if choose_songs(listed, options) returns selection {
+    order_is_honest(order, selection.choice, listed, options)
+  }
+}
+
+proof fn order_is_honest(order: Order, choice: Choice, listed: [Song], options: Options) {
+  spec sure = choice.lineup.songs
+  spec skipped = listed.filter(song => is_named(song, options.skips))
+
+  require has_no_repeats(listed), is_permutation(sure + choice.unplaced + skipped, listed)
+  require has_title(sure[0], options.opener), has_title(sure[sure.size - 1], options.closer)
+  require are_listed(options.musts, sure), choice.lineup.limit == options.limit
+  require choice.offers_all_that_fit()
+
+  claim if order.lineup == choice.lineup { honors(order.songs, listed, options) }
+
+  if order.lineup == choice.lineup {
+    set = order.songs
+    prove every song: Song { sure.count_of(song) <= set.count_of(song) }
+    prove every song: Song {
+      set.count_of(song) + skipped.count_of(song) <= listed.count_of(song)
+    }
+
+    lineup.more_songs_take_longer(sure, set)
+    songs.part_has_no_repeats(set, listed)
+    prove every song in sure { set.has(song) }
+    prove are_listed(options.musts, set)
+    prove every song in set { listed.has(song) and not is_named(song, options.skips) }
+    prove is_full(set, choice.unplaced, options.limit)
+    prove every song in listed {
+      is_named(song, options.skips) or sure.has(song) or choice.unplaced.has(song)
+    }
+  }
+}
