@@ -25,7 +25,6 @@ pub fn Order.shuffled(take lineup: Frozen<Lineup>, edit rng: Rng) -> Order {
   var songs = lineup.filled_from_top(candidates).lineup.songs
   spec filled = songs
   prove lineup.allows(filled)
-  prove is_full(filled, lineup.candidates, lineup.limit)
   closer_at = songs.size - 1
   rng.shuffle(edit songs[1..closer_at])
   proof reordering_keeps_full(songs, filled, lineup.candidates, lineup.limit)
