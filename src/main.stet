@@ -1,5 +1,5 @@
 // setlist FILE --opener TITLE --closer TITLE --limit LENGTH
-part selection
+part selection, selection_lemmas
 
 import cli
 import io

@@ -102,16 +102,7 @@ fn assign_roles(listed: [Song], options: Options) -> Roles {
   skipped = find_songs(listed, options.skips)
   is_required = Set.of([opener] + musts + [closer])
   if skipped.first_where(song => is_required.has(song)) is some(song) {
-    prove is_named(song, options.skips) and ([opener] + musts + [closer]).has(song)
-    prove not titles_agree(listed, opener, closer, options)
-    prove every other in listed {
-      if has_title(other, options.opener) { other == opener }
-    }
-
-    prove every other in listed {
-      if has_title(other, options.closer) { other == closer }
-    }
-
+    proof conflict_is_refused_fairly(listed, opener, closer, song, options)
     fail Failure.bad_input("\"{song.title}\" can't be both played and skipped")
   }
 
@@ -120,64 +111,10 @@ fn assign_roles(listed: [Song], options: Options) -> Roles {
   prove titles_agree(listed, opener, closer, options)
   is_skipped = Set.of(skipped)
   others = listed.filter(song => not is_required.has(song) and not is_skipped.has(song))
-  prove every song in listed {
-    musts.has(song) == (song != opener and song != closer and is_named(song, options.musts))
-  }
-
-  prove every song in listed {
-    is_required.has(song) == (song == opener or song == closer or is_named(song, options.musts))
-  }
-
   prove every song in listed { is_skipped.has(song) == is_named(song, options.skips) }
-  prove others == others_of(listed, opener, closer, options) by {
-    filter_same(
-      listed,
-      song => not is_required.has(song) and not is_skipped.has(song),
-      song => song != opener
-        and song != closer
-        and not is_named(song, options.musts)
-        and not is_named(song, options.skips),
-    )
-  }
-
+  proof others_are_the_rest(listed, opener, closer, is_required, is_skipped, options)
   proof each_song_has_one_role(listed, opener, closer, options)
   Roles { opener, closer, musts, others, skipped }
-}
-
-proof fn musts_are_named_songs_less_pins(
-  listed: [Song],
-  opener: Song,
-  closer: Song,
-  options: Options,
-) {
-  claim musts_of(listed, opener, closer, options)
-    == listed
-      .filter(song => is_named(song, options.musts))
-      .filter(song => song != opener and song != closer)
-}
-
-proof fn each_song_has_one_role(listed: [Song], opener: Song, closer: Song, options: Options) {
-  require has_no_repeats(listed), listed.has(opener), listed.has(closer)
-  require titles_agree(listed, opener, closer, options)
-
-  spec musts = musts_of(listed, opener, closer, options)
-  spec others = others_of(listed, opener, closer, options)
-  spec skipped = listed.filter(song => is_named(song, options.skips))
-  claim is_permutation([opener] + musts + [closer] + others + skipped, listed)
-
-  // Each pin is listed once, so the filters drop nothing else.
-  songs.listed_once(listed, opener)
-  songs.listed_once(listed, closer)
-  prove not is_named(opener, options.skips) and not is_named(closer, options.skips)
-  prove every song in musts { not is_named(song, options.skips) }
-  prove every song: Song {
-    Int(song == opener)
-        + musts.count_of(song)
-        + Int(song == closer)
-        + others.count_of(song)
-        + skipped.count_of(song)
-      == listed.count_of(song)
-  }
 }
 
 data Selection { choice: Choice, skipped: List<Song> }
@@ -222,6 +159,7 @@ fn choose_songs(listed: [Song], options: Options) -> Selection {
     is_permutation(all, listed) and has_no_repeats(all)
   }
 
+  // The search is offered every other song that fits, and can't drop a must.
   claim if succeeds {
     result.choice.offers_all_that_fit() and are_listed(options.musts, result.choice.lineup.songs)
   }
@@ -284,36 +222,6 @@ pub proof fn every_order_honors_the_options(order: Order, listed: [Song], option
   }
 
   if choose_songs(listed, options) returns selection {
-    order_is_honest(order, selection.choice, listed, options)
-  }
-}
-
-proof fn order_is_honest(order: Order, choice: Choice, listed: [Song], options: Options) {
-  spec sure = choice.lineup.songs
-  spec skipped = listed.filter(song => is_named(song, options.skips))
-
-  require has_no_repeats(listed), is_permutation(sure + choice.unplaced + skipped, listed)
-  require has_title(sure[0], options.opener), has_title(sure[sure.size - 1], options.closer)
-  require are_listed(options.musts, sure), choice.lineup.limit == options.limit
-  require choice.offers_all_that_fit()
-
-  claim if order.lineup == choice.lineup { honors(order.songs, listed, options) }
-
-  if order.lineup == choice.lineup {
-    set = order.songs
-    prove every song: Song { sure.count_of(song) <= set.count_of(song) }
-    prove every song: Song {
-      set.count_of(song) + skipped.count_of(song) <= listed.count_of(song)
-    }
-
-    lineup.more_songs_take_longer(sure, set)
-    songs.part_has_no_repeats(set, listed)
-    prove every song in sure { set.has(song) }
-    prove are_listed(options.musts, set)
-    prove every song in set { listed.has(song) and not is_named(song, options.skips) }
-    prove is_full(set, choice.unplaced, options.limit)
-    prove every song in listed {
-      is_named(song, options.skips) or sure.has(song) or choice.unplaced.has(song)
-    }
+    order_honors_the_options(order, selection.choice, listed, options)
   }
 }

@@ -1,0 +1,121 @@
+// Steps in the proofs of selection.stet.
+part of main
+
+proof fn musts_are_named_songs_less_pins(
+  listed: [Song],
+  opener: Song,
+  closer: Song,
+  options: Options,
+) {
+  claim musts_of(listed, opener, closer, options)
+    == listed
+      .filter(song => is_named(song, options.musts))
+      .filter(song => song != opener and song != closer)
+}
+
+proof fn conflict_is_refused_fairly(
+  listed: [Song],
+  opener: Song,
+  closer: Song,
+  song: Song,
+  options: Options,
+) {
+  require has_no_repeats(listed), listed.has(opener), listed.has(closer)
+  require has_title(opener, options.opener), has_title(closer, options.closer)
+  require is_named(song, options.skips)
+  require ([opener] + musts_of(listed, opener, closer, options) + [closer]).has(song)
+  claim every first in listed {
+    every last in listed { not titles_agree(listed, first, last, options) }
+  }
+
+  songs.title_names_one_song(listed, opener)
+  songs.title_names_one_song(listed, closer)
+  prove not titles_agree(listed, opener, closer, options)
+}
+
+proof fn others_are_the_rest(
+  listed: [Song],
+  opener: Song,
+  closer: Song,
+  is_required: Set<Song>,
+  is_skipped: Set<Song>,
+  options: Options,
+) {
+  spec musts = musts_of(listed, opener, closer, options)
+
+  require every song in listed {
+    is_required.has(song) == ([opener] + musts + [closer]).has(song)
+  }
+
+  require every song in listed { is_skipped.has(song) == is_named(song, options.skips) }
+
+  claim listed.filter(song => not is_required.has(song) and not is_skipped.has(song))
+    == others_of(listed, opener, closer, options)
+
+  prove every song in listed {
+    musts.has(song) == (song != opener and song != closer and is_named(song, options.musts))
+  }
+
+  filter_same(
+    listed,
+    song => not is_required.has(song) and not is_skipped.has(song),
+    song => song != opener
+      and song != closer
+      and not is_named(song, options.musts)
+      and not is_named(song, options.skips),
+  )
+}
+
+proof fn each_song_has_one_role(listed: [Song], opener: Song, closer: Song, options: Options) {
+  require has_no_repeats(listed), listed.has(opener), listed.has(closer)
+  require titles_agree(listed, opener, closer, options)
+
+  spec musts = musts_of(listed, opener, closer, options)
+  spec others = others_of(listed, opener, closer, options)
+  spec skipped = listed.filter(song => is_named(song, options.skips))
+  claim is_permutation([opener] + musts + [closer] + others + skipped, listed)
+
+  // Each pin is listed once, so the filters drop nothing else.
+  songs.listed_once(listed, opener)
+  songs.listed_once(listed, closer)
+  prove not is_named(opener, options.skips) and not is_named(closer, options.skips)
+  prove every song in musts { not is_named(song, options.skips) }
+  prove every song: Song {
+    Int(song == opener)
+        + musts.count_of(song)
+        + Int(song == closer)
+        + others.count_of(song)
+        + skipped.count_of(song)
+      == listed.count_of(song)
+  }
+}
+
+proof fn order_honors_the_options(order: Order, choice: Choice, listed: [Song], options: Options) {
+  spec sure = choice.lineup.songs
+  spec skipped = listed.filter(song => is_named(song, options.skips))
+
+  require has_no_repeats(listed), is_permutation(sure + choice.unplaced + skipped, listed)
+  require has_title(sure[0], options.opener), has_title(sure[sure.size - 1], options.closer)
+  require are_listed(options.musts, sure), choice.lineup.limit == options.limit
+  require choice.offers_all_that_fit()
+
+  claim if order.lineup == choice.lineup { honors(order.songs, listed, options) }
+
+  if order.lineup == choice.lineup {
+    set = order.songs
+    prove every song: Song { sure.count_of(song) <= set.count_of(song) }
+    prove every song: Song {
+      set.count_of(song) + skipped.count_of(song) <= listed.count_of(song)
+    }
+
+    lineup.more_songs_take_longer(sure, set)
+    songs.part_has_no_repeats(set, listed)
+    prove every song in sure { set.has(song) }
+    prove are_listed(options.musts, set)
+    prove every song in set { listed.has(song) and not is_named(song, options.skips) }
+    prove is_full(set, choice.unplaced, options.limit)
+    prove every song in listed {
+      is_named(song, options.skips) or sure.has(song) or choice.unplaced.has(song)
+    }
+  }
+}
