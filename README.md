@@ -32,16 +32,20 @@ Each row has the cost of the transition into its song. With `--limit 3:00:00` al
 and the search takes about half a second on four cores.
 
 The list is CSV with the columns `title`, `key` (`C`, `F#m`, `Bb minor`), `tempo` (whole beats per
-minute) and `length` (`3:45`). **Put the songs that you most want at the top.** The set has the
-opener, the closer, and each other song, from the top, that still fits the limit.
+minute) and `length` (`3:45`). The set has the opener, the closer, any musts, and each other song,
+from the top, that still fits the limit. So **put the songs that you most want at the top,** or use
+`--pick`.
 
 When titles are compared, case and surrounding spaces don't count, ‘ and ’ count as ', and “ and ”
-count as ". So a pin matches either way, and a list with both spellings is refused. A title is
-printed as the list has it. Other look-alikes are different songs: "Dont Go" and "Don't Go", a title
-with and without an invisible mark, and Turkish "Işık" and "IŞIK".
+count as ". So a pin, a must or a skip matches either way, and a list with both spellings is
+refused. A title is printed as the list has it. Other look-alikes are different songs: "Dont Go" and
+"Don't Go", a title with and without an invisible mark, and Turkish "Işık" and "IŞIK".
 
 | Option | Default | Meaning |
 |-|-|-|
+| `--must TITLE` | | Always plays this song, anywhere between the pins. It can be repeated |
+| `--skip TITLE` | | Never plays this song, and lists it under "Skipped:". It can be repeated |
+| `--pick` | | Lets the search choose the other songs, as well as their order |
 | `--chains N` | 8 | How many chains search at once, up to 10,000 |
 | `--rounds N` | 200 | How long they search. A round is 2,000 moves and a report |
 | `--patience N` | 20 | A chain is restarted after this many reports in a row without improving |
@@ -52,6 +56,44 @@ For over a hundred songs, raise `--rounds`, and keep `--patience` at a tenth of 
 `--rounds 1000 --patience 100`. More rounds alone may not help at all.
 
 It exits with 2 for a mistake in the list or the options, and with 3 if the output can't be written.
+Among those mistakes are a title that isn't listed, a skip that's also a pin or a must, and pins and
+musts that together run over the limit. Naming a song twice, or a pin as a must, changes nothing.
+
+## Letting the search pick the songs
+
+    tmp/setlist examples/songs.csv --opener "Lights Up" --closer "Last Train Home" --limit 45:00 --pick
+
+```
+ #  Title                Key  BPM  Length  Cost  = key  + tempo  + energy
+ 1  Lights Up            G    124    3:20
+ 2  Hold the Line Tight  Em   126    3:40     1      0        1         0
+ 3  Dime Store Crown     D    128    3:15    11     10        1         0
+ 4  Overpass             F#m  130    3:55    11     10        1         0
+ 5  Big Sky Motel        A    132    4:00     1      0        1         0
+ 6  Northbound           A    138    3:40     4      0        4         0
+ 7  Wildfire             F#m  146    3:50     7      0        7         0
+ 8  Neon Prairie         A    150    3:45     2      0        2         0
+ 9  Red Diesel           E    152    3:05    11     10        1         0
+10  Switchback           C#m  156    3:30     2      0        2         0
+11  Runaway Mile         B    160    2:50    12     10        2         0
+12  Last Train Home      E    168    4:45    17     10        7         0
+
+Total cost: 79
+Length: 43:35 of 45:00
+Found by: chain 2
+
+Left out for lack of time:
+  Copper Moon (4:10)
+  ...
+```
+
+Taking the songs from the top would cost 679. With `--pick`, a song's place in the list doesn't
+matter. The search looks for the cheapest *full* set, which is one that has no time left for any song
+that it leaves out, apart from those you skip. Full sets can have different numbers of songs, and
+each is priced on its own transitions.
+
+**Picking tends to pass over ballads unless they're musts,** since slowing down for one costs so
+much. With `--must "Slow River"`, the search finds a way down to it and back up.
 
 ## The cost of a transition
 It's the sum of three parts, each rounded up. Annealing looks for the lowest total, but can't
@@ -73,13 +115,17 @@ The proofs are about calls that return. They don't rule out a panic, or say that
 
 Proved:
 - A list that's accepted has no title twice. Which spellings count as one title is only tested.
-- From the songs that were read, the set has the opener and the closer that you named, and each other
-  song, from the top, that still fits your limit. No song loses its place to one below it, none is
-  left out that there's still time for, and each is either played or left out, just once. Pins are
-  refused only if one isn't listed, they're the same song, or the two alone don't fit.
-- Every order that a chain holds or reports, and the one that the sheet is made from, has exactly
-  this run's chosen songs, with the opener first, the closer last, and a length within the limit.
-  This relies on the two checks below.
+- Every order that a chain holds or reports, and the one that the sheet is made from, has only songs
+  that were read from your list, with your opener first, your closer last, every must, no skipped
+  song and no title twice. It's within your limit, and leaves out no song that there's still time
+  for, unless you skipped it. This relies on the two checks below.
+- Without `--pick`, the pins and musts get their time first, and the set has each other song, from
+  the top, that still fits. No song loses its place to one below it, unless that's a pin or a must.
+  With `--pick`, the search is offered every other song that fits beside the pins and musts.
+- Each listed song is played, left out or skipped, just once. That the left-out songs keep the list's
+  order is only tested.
+- Pins, musts and skips are refused only if one isn't listed, the pins are the same song, a song is
+  both played and skipped, or the pins and musts don't fit. Which message you get is only tested.
 - The distance between two keys is the fewest fifths from one to the other, from 0 to 6, with a minor
   key counted as its relative major.
 - Each transition's cost follows the formula above, and every order's cost, the kept one's included,
@@ -93,8 +139,8 @@ Proved:
 
 Checked at run time:
 - A proof can't follow an order through the mailbox. So each report, and each order that a chain is
-  handed, is checked on arrival to be of this run's songs, and the program panics if it isn't. That
-  only such orders are put in is proved.
+  handed, is checked on arrival to be made from this run's songs, and the program panics if it
+  isn't. That only such orders are put in is proved.
 
 Only tested:
 - Reading each song from the file, in the order listed, and the text of the printed sheet.
@@ -108,6 +154,11 @@ Only tested:
 - That a set builds. With all forty songs of examples/songs.csv, after "Lights Up", "Red Diesel" or
   "Copper Moon", the last third of the songs between the pins is faster on average than the first
   third, whichever song closes (test/builds.sh, and slow/builds.sh for the default search).
+- That the search picks good sets. On lists of up to ten songs, a chain is compared with trying every
+  full set. With the list and pins above, four runs of five have to reach the lowest cost known for
+  45:00 (79, or 488 with "Slow River" and "Wildfire" as musts), and come within 5% of that for
+  1:30:00, which is 340 (test/picks.sh).
+- That turning the list upside down doesn't change which songs are picked (test/large.sh).
 - That the search finds good orders. On sets of up to eight songs, a chain is compared with trying
   them all. On the forty of examples/songs.csv, with each of two pairs of pins, the built program has
   to reach the lowest cost known (1,000 and 949) in four runs of five, and come within 5% of it in
