@@ -52,10 +52,6 @@ proof fn others_are_the_rest(
   claim listed.filter(song => not is_required.has(song) and not is_skipped.has(song))
     == others_of(listed, opener, closer, options)
 
-  prove every song in listed {
-    musts.has(song) == (song != opener and song != closer and is_named(song, options.musts))
-  }
-
   filter_same(
     listed,
     song => not is_required.has(song) and not is_skipped.has(song),
