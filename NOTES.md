@@ -1,14 +1,16 @@
 # Notes
 
 ## Open questions about the spec
-None.
+- Do the pauses of `--gap` count against `--limit`? The ticket doesn't say. They do, since they're
+  part of the set's length, and rule 1 keeps that within the limit. So a gap can leave a song out,
+  or get pins and musts refused that would fit without it.
 
 ## Rules that must always hold
 1. Every order that a chain holds or reports has my pins in place, every must, no skipped song and
-   no song twice, and is within my limit.
+   no song twice, and is within my limit, pauses included.
 2. My opener is always first, and my closer is always last.
-3. No song is left out that there was still time for, unless I skipped it. That goes for every set
-   that a chain reports.
+3. No song is left out that there was still time for, with the one pause that it adds, unless I
+   skipped it. That goes for every set that a chain reports.
 4. Two keys are as far apart as their steps on the circle of fifths, from 0 to 6, and a minor key
    counts as its relative major.
 5. The kept best cost never rises, and it always equals its own set's cost worked out from
@@ -18,6 +20,8 @@ None.
 7. The chain that's named is the one that first reported the printed order.
 8. Every printed cost follows the formula in README.md.
 9. No song is played twice, however its quotes are typed.
+10. Each song's start is the lengths of the songs before it, plus one pause for each of them.
+11. The time on the "Length:" line is the closer's start plus the closer's length.
 
 ## Other rules that a user would notice
 - Two songs can't share a title, and the opener can't also be the closer, so a reprise needs a title
@@ -28,13 +32,16 @@ None.
 - A list must be UTF-8, with commas between its cells. A mistake in a row is reported with its line.
 - A key's letter must be a capital, since charts disagree on what "a" means. ♯ and ♭ are accepted,
   and two spellings of one key, such as F# and Gb, are 0 steps apart.
-- A tempo is from 1 to 10,000. A length or a limit is m:ss or h:mm:ss, and at least a second. A bare
-  number is refused, since it could be minutes or seconds.
+- A tempo is from 1 to 10,000. A length or a limit is m:ss or h:mm:ss, and at least a second. A gap is
+  written the same way, and may be 0:00. A bare number is refused, since it could be minutes or
+  seconds.
 - Without `--pick`, the songs are chosen once, before the search, which never trades one for a song
   that would flow better.
 - An unknown must or skip is quoted as it was typed. A song that's both played and skipped is quoted
   as the list has it.
-- A set may fill its limit exactly. No time is counted between songs.
+- A set may fill its limit exactly. Without `--gap`, no time is counted between songs.
+- When pins or musts don't fit, the message gives their own lengths, and then names the pause, unless
+  that's 0:00.
 - A chain improves by beating its own best, even if other chains are ahead. After a restart it has
   to beat the order that it was handed, and its count of stalled reports starts again.
 - The chain that holds the best order is restarted like any other, from that order.
