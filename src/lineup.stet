@@ -1,5 +1,5 @@
 // Which songs are sure to be in the set, and which others the search may pick from.
-import ./lengths { Length }
+import ./lengths { Gap, Length, no_gap }
 import ./songs { Song }
 
 pub type Lineup {
@@ -7,9 +7,10 @@ pub type Lineup {
   // The search picks among these. Shorter ones are first.
   pub readonly candidates: List<Song> = [],
   pub readonly limit: Length,
+  pub readonly gap: Gap,  // The pauses count against the limit.
 }
   claim @songs.size >= 2
-  claim playing_time(@songs) <= @limit.seconds
+  claim running_time(@songs, @gap) <= @limit.seconds
   claim @candidates.map(song => song.length.seconds).is_sorted()
 
 // Whether the set has the pins in place, all of the lineup's songs, and otherwise only candidates,
@@ -25,28 +26,34 @@ pub spec fn Lineup.allows(self, set: [Song]) -> Bool {
 }
 
 // Whether the set has each of these songs that there's time for.
-pub spec fn is_full(set: [Song], songs: [Song], limit: Length) -> Bool {
+pub spec fn is_full(set: [Song], songs: [Song], limit: Length, gap: Gap) -> Bool {
   every song in songs {
-    set.has(song) or playing_time(set) + song.length.seconds > limit.seconds
+    set.has(song) or running_time(set, gap) + slot(song, gap) > limit.seconds
   }
 }
 
-pub spec fn playing_time(songs: [Song]) -> Int { songs.sum(song => song.length.seconds) }
+// Each song that joins a set brings one more pause with it.
+pub spec fn slot(song: Song, gap: Gap) -> Int { song.length.seconds + gap.seconds }
+
+pub spec fn time_needed(songs: [Song], gap: Gap) -> Int { songs.sum(song => slot(song, gap)) }
+
+// From the start of the first song to the end of the last, which has no pause after it.
+pub spec fn running_time(set: [Song], gap: Gap) -> Int { time_needed(set, gap) - gap.seconds }
 
 // The songs that get a place in this much time, when each has its turn from the top of the list.
-pub spec fn preferred(songs: [Song], seconds: Int) -> [Song] {
+pub spec fn preferred(songs: [Song], seconds: Int, gap: Gap) -> [Song] {
   lowest = songs.last() else return []
-  above = preferred(songs[..songs.size - 1], seconds)
-  if playing_time(above) + lowest.length.seconds <= seconds { above + [lowest] } else { above }
+  above = preferred(songs[..songs.size - 1], seconds, gap)
+  if time_needed(above, gap) + slot(lowest, gap) <= seconds { above + [lowest] } else { above }
 }
 
-pub spec fn time_between(opener: Song, closer: Song, limit: Length) -> Int {
-  limit.seconds - opener.length.seconds - closer.length.seconds
+pub spec fn time_between(opener: Song, closer: Song, limit: Length, gap: Gap) -> Int {
+  limit.seconds - opener.length.seconds - gap.seconds - closer.length.seconds
 }
 
 // How much of the set's time goes to these songs.
-spec fn time_given_to(songs: [Song], set: [Song]) -> Int {
-  songs.sum(song => if set.has(song) { song.length.seconds } else { 0 })
+spec fn time_given_to(songs: [Song], set: [Song], gap: Gap) -> Int {
+  songs.sum(song => if set.has(song) { slot(song, gap) } else { 0 })
 }
 
 // `unplaced` has the songs that aren't sure of a place, in the list's order.
@@ -54,8 +61,8 @@ pub data Choice { lineup: Lineup, unplaced: List<Song> }
 
 // Whether the candidates are just those unplaced songs that there's time for.
 pub spec fn Choice.offers_all_that_fit(self) -> Bool {
-  spare = @lineup.limit.seconds - playing_time(@lineup.songs)
-  is_permutation(@lineup.candidates, @unplaced.filter(song => song.length.seconds <= spare))
+  spare = @lineup.limit.seconds - running_time(@lineup.songs, @lineup.gap)
+  is_permutation(@lineup.candidates, @unplaced.filter(song => slot(song, @lineup.gap) <= spare))
 }
 
 // The songs that are left out if this set is played.
@@ -66,35 +73,48 @@ pub fn Choice.left_out(self, set: [Song]) -> List<Song> {
   @unplaced.filter(song => not played.has(song))
 }
 
-pub fn Lineup.spare_seconds(self, set: [Song]) -> Int {
-  claim result == @limit.seconds - playing_time(set)
+// How many seconds one more song could last, after its pause. It's negative if even that won't fit.
+pub fn Lineup.room_in(self, set: [Song]) -> Int {
+  claim result == @limit.seconds - running_time(set, @gap) - @gap.seconds
 
-  @limit.seconds - set.sum(song => song.length.seconds)
+  // The set's own pauses fit the limit, but adding the new one to them could overflow.
+  pauses = (set.size - 1) * @gap.seconds
+  @limit.seconds - set.sum(song => song.length.seconds) - pauses - @gap.seconds
 }
 
-// What runs over the limit: the pins alone, or the pins and the musts, which take so many seconds.
+// What runs over the limit: the pins alone, or the pins and the musts, which take so many seconds
+// without their pauses.
 pub type TooLong = pins | musts(seconds: i128)
 
 // A lineup of just the songs that have to be played.
-pub fn Lineup.new(opener: Song, closer: Song, musts: [Song], limit: Length) -> Lineup {
-  claim fails == (playing_time(musts) > time_between(opener, closer, limit))
+pub fn Lineup.new(
+  opener: Song,
+  closer: Song,
+  musts: [Song],
+  limit: Length,
+  gap: Gap = no_gap,
+) -> Lineup {
+  claim fails == (time_needed(musts, gap) > time_between(opener, closer, limit, gap))
   claim if succeeds {
-    result.limit == limit and result.songs == [opener] + musts + [closer]
+    result.limit == limit and result.gap == gap and result.songs == [opener] + musts + [closer]
   }
 
-  if opener.length.seconds > limit.seconds - closer.length.seconds { fail TooLong.pins }
+  if i128(opener.length.seconds) + gap.seconds + closer.length.seconds > limit.seconds {
+    fail TooLong.pins
+  }
 
   songs: List<Song> = [opener] + musts + [closer]
   seconds = songs.sum(song => i128(song.length.seconds))
-  if seconds > limit.seconds { fail TooLong.musts(seconds) }
-  Lineup { songs, limit }
+  if seconds + i128(songs.size - 1) * gap.seconds > limit.seconds { fail TooLong.musts(seconds) }
+  Lineup { songs, limit, gap }
 }
 
 // Adds each of the others that still fits, from the top.
 pub fn Lineup.filled_from_top(self, others: [Song]) -> Choice {
   spec closer_at = @songs.size - 1
-  spec seconds = @limit.seconds - playing_time(@songs)
+  spec seconds = @limit.seconds - running_time(@songs, @gap)
   claim result.lineup.limit == @limit
+    and result.lineup.gap == @gap
     and result.lineup.candidates.is_empty()
     and result.lineup.songs.first() == @songs.first()
     and result.lineup.songs.last() == @songs.last()
@@ -104,31 +124,31 @@ pub fn Lineup.filled_from_top(self, others: [Song]) -> Choice {
   // Each song is either chosen or left out, and there's no time for any that's left out.
   claim is_permutation(result.lineup.songs + result.unplaced, @songs + others)
   claim every song in result.unplaced {
-    playing_time(result.lineup.songs) + song.length.seconds > @limit.seconds
+    running_time(result.lineup.songs, @gap) + slot(song, @gap) > @limit.seconds
   }
 
   claim result.lineup.songs
-    == @songs[..closer_at] + preferred(others, seconds) + [@songs[closer_at]]
+    == @songs[..closer_at] + preferred(others, seconds, @gap) + [@songs[closer_at]]
 
   // No song loses its place to one that's listed below it: those above had already used the time.
   claim every at, song in others {
     result.lineup.songs.has(song)
-      or time_given_to(others[..at], result.lineup.songs) + song.length.seconds > seconds
+      or time_given_to(others[..at], result.lineup.songs, @gap) + slot(song, @gap) > seconds
   }
 
-  var spare = @spare_seconds(@songs)
+  var room = @room_in(@songs)
   var chosen = copy @songs, left_out = List<Song>()
   closer = chosen.remove(chosen.size - 1)
   for at, song in others {
-    invariant playing_time(chosen) + closer.length.seconds + spare == @limit.seconds
+    invariant time_needed(chosen, @gap) + slot(closer, @gap) + room == @limit.seconds
     invariant is_permutation(chosen + left_out, @songs[..closer_at] + others[..at])
-    invariant chosen == @songs[..closer_at] + preferred(others[..at], seconds)
+    invariant chosen == @songs[..closer_at] + preferred(others[..at], seconds, @gap)
 
-    // The spare time only shrinks, so a song that didn't fit never will.
-    invariant every passed in left_out { passed.length.seconds > spare }
+    // The room only shrinks, so a song that didn't fit never will.
+    invariant every passed in left_out { passed.length.seconds > room }
 
-    if song.length.seconds <= spare {
-      spare -= song.length.seconds
+    if song.length.seconds <= room {
+      room = room - song.length.seconds - @gap.seconds
       chosen.push(song)
     } else {
       left_out.push(song)
@@ -136,49 +156,60 @@ pub fn Lineup.filled_from_top(self, others: [Song]) -> Choice {
   }
 
   chosen.push(closer)
-  proof only_higher_songs_displace(others, seconds, chosen)
-  Choice { lineup: Lineup { songs: chosen, limit: @limit }, unplaced: left_out }
+  proof only_higher_songs_displace(others, seconds, chosen, @gap)
+  Choice { lineup: Lineup { songs: chosen, limit: @limit, gap: @gap }, unplaced: left_out }
 }
 
 // Leaves the search to pick among the others.
 pub fn Lineup.open_to(self, others: [Song]) -> Choice {
-  claim result.lineup.songs == @songs and result.lineup.limit == @limit
+  claim result.lineup.songs == @songs
+    and result.lineup.limit == @limit
+    and result.lineup.gap == @gap
   claim result.unplaced == others
   claim result.offers_all_that_fit()
 
-  spare = @spare_seconds(@songs)
-  var candidates = others.filter(song => song.length.seconds <= spare)
+  room = @room_in(@songs)
+  var candidates = others.filter(song => song.length.seconds <= room)
 
   // Titles break the ties, so that nothing depends on a song's place in the list.
   candidates.sort_by(song => (song.length.seconds, song.title[..]))
-  Choice { lineup: Lineup { songs: @songs, candidates, limit: @limit }, unplaced: others }
+  Choice {
+    lineup: Lineup { songs: @songs, candidates, limit: @limit, gap: @gap },
+    unplaced: others,
+  }
 }
 
-proof fn only_higher_songs_displace(songs: [Song], seconds: Int, set: [Song]) {
-  require every song in preferred(songs, seconds) { set.has(song) }
-  claim playing_time(preferred(songs, seconds)) <= time_given_to(songs, set)
+proof fn only_higher_songs_displace(songs: [Song], seconds: Int, set: [Song], gap: Gap) {
+  require every song in preferred(songs, seconds, gap) { set.has(song) }
+  claim time_needed(preferred(songs, seconds, gap), gap) <= time_given_to(songs, set, gap)
   claim every at, song in songs {
-    set.has(song) or time_given_to(songs[..at], set) + song.length.seconds > seconds
+    set.has(song) or time_given_to(songs[..at], set, gap) + slot(song, gap) > seconds
   }
 
   if songs.size > 0 {
-    only_higher_songs_displace(songs[..songs.size - 1], seconds, set)
+    only_higher_songs_displace(songs[..songs.size - 1], seconds, set, gap)
   }
 }
 
-pub proof fn more_songs_take_longer(part: [Song], set: [Song]) {
+pub proof fn more_songs_take_longer(part: [Song], set: [Song], gap: Gap) {
   require every song: Song { part.count_of(song) <= set.count_of(song) }
-  claim playing_time(part) <= playing_time(set)
+  claim time_needed(part, gap) <= time_needed(set, gap)
 
   if part.last() is some(last) {
     if set.find(last) is some(at) {
-      more_songs_take_longer(part[..part.size - 1], set.without(at))
+      more_songs_take_longer(part[..part.size - 1], set.without(at), gap)
     }
   }
 }
 
-pub proof fn reordering_keeps_full(reordered: [Song], set: [Song], songs: [Song], limit: Length) {
-  require is_permutation(reordered, set), is_full(set, songs, limit)
-  claim playing_time(reordered) == playing_time(set)
-  claim is_full(reordered, songs, limit)
+pub proof fn reordering_keeps_full(
+  reordered: [Song],
+  set: [Song],
+  songs: [Song],
+  limit: Length,
+  gap: Gap,
+) {
+  require is_permutation(reordered, set), is_full(set, songs, limit, gap)
+  claim running_time(reordered, gap) == running_time(set, gap)
+  claim is_full(reordered, songs, limit, gap)
 }

@@ -1,9 +1,9 @@
 import ./samples { song, titles }
 
 // Chooses among songs of 200, 300 and 100 seconds, between pins that take 360.
-fn choose_within(limit: Length, musts: [Song] = []) -> Choice {
+fn choose_within(limit: Length, musts: [Song] = [], gap: Gap = no_gap) -> Choice {
   others = [song("a", seconds: 200), song("b", seconds: 300), song("c", seconds: 100)]
-  Lineup.new(song("open"), song("close"), musts, limit).filled_from_top(others)
+  Lineup.new(song("open"), song("close"), musts, limit, gap).filled_from_top(others)
 }
 
 test "songs that fill the limit exactly are all chosen" {
@@ -55,4 +55,39 @@ test "the candidates are the songs that fit beside the pins, from the shortest, 
   expect titles(pins.open_to(others).lineup.candidates) == "d a b"
   expect titles(pins.open_to(others.reversed()).lineup.candidates) == "d a b"
   expect titles(pins.open_to(others).left_out([pins.songs[0], others[2], pins.songs[1]])) == "b c d"
+}
+
+const ten = Gap { seconds: 10 }
+
+test "there's a pause between each two songs, and none after the closer" {
+  expect titles(choose_within(Length { seconds: 1000 }, [], ten).lineup.songs) == "open a b c close"
+  expect titles(choose_within(Length { seconds: 999 }, [], ten).lineup.songs) == "open a b close"
+  expect titles(choose_within(Length { seconds: 370 }, [], ten).lineup.songs) == "open close"
+  expect choose_within(Length { seconds: 369 }, [], ten) fails TooLong.pins
+}
+
+test "musts need time for their pauses too" {
+  musts = [song("x", seconds: 10), song("y", seconds: 30)]
+  choice = choose_within(Length { seconds: 430 }, musts, ten)
+  expect titles(choice.lineup.songs) == "open x y close"
+  expect choose_within(Length { seconds: each(370, 429) }, musts, ten) fails TooLong.musts(400)
+}
+
+test "a candidate has to fit with its pause" {
+  pins = Lineup.new(song("open"), song("close"), [], Length { seconds: 580 }, ten)
+  others = [song("a", seconds: 200), song("b", seconds: 201)]
+  expect titles(pins.open_to(others).lineup.candidates) == "a"
+}
+
+test "huge pauses don't overflow" {
+  most = Int.max_value()
+  limit = Length { seconds: most }
+  expect choose_within(limit, [], Gap { seconds: most }) fails TooLong.pins
+
+  longest = Gap { seconds: most - 360 }
+  expect titles(choose_within(limit, [], longest).lineup.songs) == "open close"
+  expect choose_within(limit, [song("x"), song("y")], longest) fails TooLong.musts(720)
+
+  half = Gap { seconds: (most - 560) / 2 }
+  expect titles(choose_within(limit, [], half).lineup.songs) == "open a close"
 }

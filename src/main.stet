@@ -5,8 +5,10 @@ import cli
 import io
 import system
 import ./keeper { Patience }
-import ./lengths { Length }
-import ./lineup { Choice, Lineup, is_full, playing_time, preferred, time_between }
+import ./lengths { Length, no_gap }
+import ./lineup {
+  Choice, Lineup, is_full, preferred, running_time, slot, time_between, time_needed,
+}
 import ./order { Order }
 import ./search { ChainCount, Exchange, Plan, Rounds }
 import ./sheet

@@ -2,7 +2,7 @@
 // on Order cover every order that a chain holds or reports, and the one that's kept.
 import random { Rng }
 import ./costs
-import ./lineup { Lineup, is_full, playing_time, reordering_keeps_full }
+import ./lineup { Lineup, is_full, reordering_keeps_full, running_time }
 import ./songs { Song }
 import ./trades
 
@@ -12,8 +12,8 @@ pub type Order {
   pub readonly cost: Int,
 }
   claim @lineup.allows(@songs)
-  claim playing_time(@songs) <= @lineup.limit.seconds
-  claim is_full(@songs, @lineup.candidates, @lineup.limit)
+  claim running_time(@songs, @lineup.gap) <= @lineup.limit.seconds
+  claim is_full(@songs, @lineup.candidates, @lineup.limit, @lineup.gap)
   claim @cost == costs.total(@songs)
 
 // Fills the set with candidates at random, if there are any, and shuffles it between the pins.
@@ -27,7 +27,7 @@ pub fn Order.shuffled(take lineup: Frozen<Lineup>, edit rng: Rng) -> Order {
   prove lineup.allows(filled)
   closer_at = songs.size - 1
   rng.shuffle(edit songs[1..closer_at])
-  proof reordering_keeps_full(songs, filled, lineup.candidates, lineup.limit)
+  proof reordering_keeps_full(songs, filled, lineup.candidates, lineup.limit, lineup.gap)
   cost = costs.total(songs)
   Order { lineup, songs, cost }
 }

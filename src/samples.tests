@@ -1,7 +1,7 @@
 // Songs, lineups and orders for the other tests.
 import random
 import ./keys
-import ./lengths { Length, Seconds }
+import ./lengths { Gap, GapSeconds, Length, Seconds }
 import ./lineup { Lineup }
 import ./order { Order }
 import ./songs { Song, Tempo }
@@ -18,10 +18,11 @@ pub fn song(title: Str, key: Str = "C", tempo: Tempo = 120, seconds: Seconds = 1
 pub fn titles(songs: [Song]) -> Text { songs.map(each_song => each_song.title).join(" ") }
 
 // A lineup of all these songs, whose first and last are the pins.
-pub fn lineup_of(songs: [Song]) -> Frozen<Lineup> {
+pub fn lineup_of(songs: [Song], pause: GapSeconds = 0) -> Frozen<Lineup> {
   closer_at = songs.size - 1
-  limit = Length { seconds: seconds_of(songs) }
-  whole = Lineup.new(songs[0], songs[closer_at], songs[1..closer_at], limit) catch _ {
+  limit = Length { seconds: seconds_of(songs) + closer_at * pause }
+  gap = Gap { seconds: pause }
+  whole = Lineup.new(songs[0], songs[closer_at], songs[1..closer_at], limit, gap) catch _ {
     panic("the limit has room for every song")
   }
 
@@ -39,15 +40,22 @@ pub fn random_lineup(song_count: Size, seed: Int = 0) -> Frozen<Lineup> {
 
 // Like `random_lineup`, but songs take from one to nine minutes, and about half of them fit. The
 // pins are 0 and 1, the musts come next, and the rest are candidates.
-pub fn open_lineup(song_count: Size, must_count: Size = 0, seed: Int = 0) -> Frozen<Lineup> {
+pub fn open_lineup(
+  song_count: Size,
+  must_count: Size = 0,
+  seed: Int = 0,
+  pause: GapSeconds = 0,
+) -> Frozen<Lineup> {
   var rng = random.new(seed)
   songs = random_lineup(song_count, seed).songs.map(listed => {
     Song { ..listed, length: Length { seconds: 30 * rng.between(2, 18) } }
   })
 
   others = songs[2 + must_count..]
-  limit = Length { seconds: seconds_of(songs) - seconds_of(others) / 60 * 30 }
-  required = Lineup.new(songs[0], songs[1], songs[2..2 + must_count], limit) catch _ {
+  pauses = (1 + must_count) * pause
+  limit = Length { seconds: seconds_of(songs) + pauses - seconds_of(others) / 60 * 30 }
+  gap = Gap { seconds: pause }
+  required = Lineup.new(songs[0], songs[1], songs[2..2 + must_count], limit, gap) catch _ {
     panic("the limit has room for the musts")
   }
 
@@ -58,14 +66,16 @@ pub fn seconds_of(songs: [Song]) -> Int { songs.sum(each_song => each_song.lengt
 
 // The rules for a set, put plainly.
 pub fn is_full_set(set: [Song], lineup: Lineup) -> Bool {
-  spare = lineup.limit.seconds - seconds_of(set)
+  spare = lineup.limit.seconds - seconds_of(set) - (set.size - 1) * lineup.gap.seconds
   spare >= 0
     and set.first() == lineup.songs.first()
     and set.last() == lineup.songs.last()
     and lineup.songs.all(required => set.has(required))
     and set.all(played => lineup.songs.has(played) or lineup.candidates.has(played))
     and Set.of(set).size == set.size
-    and lineup.candidates.all(other => set.has(other) or other.length.seconds > spare)
+    and lineup.candidates.all(
+      other => set.has(other) or lineup.gap.seconds + other.length.seconds > spare
+    )
 }
 
 // Orders of one lineup, each of which costs more than the one before.

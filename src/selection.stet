@@ -46,8 +46,8 @@ spec fn titles_agree(listed: [Song], opener: Song, closer: Song, options: Option
 // Whether the limit also has room for the pins and the musts.
 spec fn can_honor(listed: [Song], opener: Song, closer: Song, options: Options) -> Bool {
   titles_agree(listed, opener, closer, options)
-    and playing_time(musts_of(listed, opener, closer, options))
-      <= time_between(opener, closer, options.limit)
+    and time_needed(musts_of(listed, opener, closer, options), no_gap)
+      <= time_between(opener, closer, options.limit, no_gap)
 }
 
 // Each listed song has one of these roles. The lists keep the order of the leader's.
@@ -138,14 +138,16 @@ fn choose_songs(listed: [Song], options: Options) -> Selection {
     closer = set[set.size - 1]
     musts = musts_of(listed, opener, closer, options)
     others = others_of(listed, opener, closer, options)
-    spare = time_between(opener, closer, options.limit) - playing_time(musts)
+    spare = time_between(opener, closer, options.limit, no_gap) - time_needed(musts, no_gap)
     can_honor(listed, opener, closer, options)
       and result.choice.lineup.limit == options.limit
+      and result.choice.lineup.gap == no_gap
       and if options.pick {
         set == [opener] + musts + [closer]
-          and is_permutation(candidates, others.filter(song => song.length.seconds <= spare))
+          and is_permutation(candidates, others.filter(song => slot(song, no_gap) <= spare))
       } else {
-        set == [opener] + musts + preferred(others, spare) + [closer] and candidates.is_empty()
+        set == [opener] + musts + preferred(others, spare, no_gap) + [closer]
+          and candidates.is_empty()
       }
   }
 
@@ -183,13 +185,13 @@ fn choose_songs(listed: [Song], options: Options) -> Selection {
   }
 
   choice = if options.pick { required.open_to(others) } else { required.filled_from_top(others) }
-  spec spare = time_between(opener, closer, options.limit) - playing_time(musts)
-  prove spare == required.limit.seconds - playing_time(required.songs)
+  spec spare = time_between(opener, closer, options.limit, no_gap) - time_needed(musts, no_gap)
+  prove spare == required.limit.seconds - running_time(required.songs, no_gap)
   prove required.songs[..required.songs.size - 1] == [opener] + musts
   prove if options.pick {
-    is_permutation(choice.lineup.candidates, others.filter(song => song.length.seconds <= spare))
+    is_permutation(choice.lineup.candidates, others.filter(song => slot(song, no_gap) <= spare))
   } else {
-    choice.lineup.songs == [opener] + musts + preferred(others, spare) + [closer]
+    choice.lineup.songs == [opener] + musts + preferred(others, spare, no_gap) + [closer]
   }
 
   spec all = choice.lineup.songs + choice.unplaced + skipped
@@ -209,9 +211,14 @@ spec fn honors(set: [Song], listed: [Song], options: Options) -> Bool {
     and has_title(set[set.size - 1], options.closer)
     and are_listed(options.musts, set)
     and has_no_repeats(set)
-    and playing_time(set) <= options.limit.seconds
+    and running_time(set, no_gap) <= options.limit.seconds
     and (every song in set { listed.has(song) and not is_named(song, options.skips) })
-    and is_full(set, listed.filter(song => not is_named(song, options.skips)), options.limit)
+    and is_full(
+      set,
+      listed.filter(song => not is_named(song, options.skips)),
+      options.limit,
+      no_gap,
+    )
 }
 
 // Whatever the search does with the songs that it's given, no order of them lets the leader down.

@@ -1,18 +1,19 @@
 // Trades songs between a set and the candidates that it leaves out, so that it's full again after.
 import random { Rng }
 import ./costs
-import ./lineup { Lineup, is_full, playing_time }
+import ./lengths { Gap }
+import ./lineup { Lineup, is_full, running_time, slot }
 import ./songs { Song }
 
 // Brings in the newcomer. Random songs make way for it, and random ones fill any time that's left.
 pub fn trade(lineup: Lineup, edit set: List<Song>, newcomer: Song, edit rng: Rng) {
-  proved require lineup.allows(set), playing_time(set) <= lineup.limit.seconds
+  proved require lineup.allows(set), running_time(set, lineup.gap) <= lineup.limit.seconds
   proved require lineup.candidates.has(newcomer), not set.has(newcomer)
   claim lineup.allows(set)
-  claim playing_time(set) <= lineup.limit.seconds
-  claim is_full(set, lineup.candidates, lineup.limit)
+  claim running_time(set, lineup.gap) <= lineup.limit.seconds
+  claim is_full(set, lineup.candidates, lineup.limit, lineup.gap)
 
-  while lineup.spare_seconds(set) < newcomer.length.seconds {
+  while lineup.room_in(set) < newcomer.length.seconds {
     invariant lineup.allows(set) and not set.has(newcomer)
 
     at = find_from_anywhere(set, edit rng, song => not lineup.songs.has(song))
@@ -22,11 +23,11 @@ pub fn trade(lineup: Lineup, edit set: List<Song>, newcomer: Song, edit rng: Rng
 
   seat(edit set, newcomer)
   loop {
-    invariant lineup.allows(set) and playing_time(set) <= lineup.limit.seconds
+    invariant lineup.allows(set) and running_time(set, lineup.gap) <= lineup.limit.seconds
 
-    spare = lineup.spare_seconds(set)
-    fitting = lineup.candidates.partition_point(song => song.length.seconds <= spare)
-    prove lineup.candidates.is_partitioned(song => song.length.seconds <= spare)
+    room = lineup.room_in(set)
+    fitting = lineup.candidates.partition_point(song => song.length.seconds <= room)
+    prove lineup.candidates.is_partitioned(song => song.length.seconds <= room)
 
     at = find_from_anywhere(lineup.candidates[..fitting], edit rng, song => not set.has(song))
       else return
@@ -54,7 +55,9 @@ fn seat(edit set: List<Song>, song: Song) {
   require set.size >= 2
   claim set.size == (old set).size + 1 and is_permutation(set, old set + [song])
   claim set.first() == (old set).first() and set.last() == (old set).last()
-  claim playing_time(set) == playing_time(old set) + song.length.seconds
+  claim every gap: Gap {
+    running_time(set, gap) == running_time(old set, gap) + slot(song, gap)
+  }
 
   var best_at = 1, lowest = Int.max_value()
   for at in 1..set.size {

@@ -1,13 +1,19 @@
-import ./lengths { Length }
+import ./lengths { Length, no_gap }
 import ./samples { is_full_set, open_lineup, song, titles }
 
 const pins_seconds = 360
 
 // Trades into a set of `played`, in a lineup with so many seconds between the pins.
-fn titles_after_trade(played: [Song], waiting: [Song], seconds: Int, seed: Int) -> Text {
+fn titles_after_trade(
+  played: [Song],
+  waiting: [Song],
+  seconds: Int,
+  seed: Int,
+  gap: Gap = no_gap,
+) -> Text {
   opener = song("open", tempo: 100)
   closer = song("close", tempo: 160)
-  pins = Lineup.new(opener, closer, [], Length { seconds: pins_seconds + seconds }) catch _ {
+  pins = Lineup.new(opener, closer, [], Length { seconds: pins_seconds + seconds }, gap) catch _ {
     panic("the pins fit")
   }
 
@@ -31,6 +37,14 @@ test "a song that's a second too long for the time that's left stays out" {
   expect titles_after_trade(long, waiting, 361, 1) == "open new more close"
 }
 
+test "a song stays out if there's time for it, but not for its pause" {
+  waiting = [song("new", tempo: 110), song("more", tempo: 130)]
+  long = [song("long", seconds: 300)]
+  gap = Gap { seconds: 20 }
+  expect titles_after_trade(long, waiting, 419, 1, gap) == "open new close"
+  expect titles_after_trade(long, waiting, 420, 1, gap) == "open new more close"
+}
+
 // Tries every choice of the candidates.
 fn count_full_sets(lineup: Lineup, set: [Song], from: Int) -> Int {
   if from == lineup.candidates.size {
@@ -42,7 +56,7 @@ fn count_full_sets(lineup: Lineup, set: [Song], from: Int) -> Int {
 }
 
 test "trades reach every full set, and no other" {
-  lineup = open_lineup(9, must_count: each(0, 2), seed: each(0..4))
+  lineup = open_lineup(9, must_count: each(0, 2), seed: each(0..4), pause: each(0, 45))
   var rng = random.new(1), reached = Set<Text>()
   var set = lineup.filled_from_top(lineup.candidates).lineup.songs
   for _ in 0..2000 {
