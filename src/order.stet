@@ -32,6 +32,32 @@ pub fn Order.shuffled(take lineup: Frozen<Lineup>, edit rng: Rng) -> Order {
   Order { lineup, songs, cost }
 }
 
+// When each song starts, in seconds from the start of the opener.
+pub fn Order.starts(self) -> List<Int> {
+  claim result.size == @songs.size
+  claim every at, start in result {
+    start == @songs[..at].sum(song => song.length.seconds) + at * @lineup.gap.seconds
+  }
+
+  var starts: List<Int> = [0]
+  for at, song in @songs[..@songs.size - 1] {
+    starts.push(starts[at] + song.length.seconds + @lineup.gap.seconds)
+  }
+
+  starts
+}
+
+// How long the set lasts, with its pauses.
+pub fn Order.seconds(self) -> Int {
+  spec closer_at = @songs.size - 1
+  claim result == @starts()[closer_at] + @songs[closer_at].length.seconds
+
+  // The band is never still playing when its time is up.
+  claim result <= @lineup.limit.seconds
+
+  @songs.sum(song => song.length.seconds) + (@songs.size - 1) * @lineup.gap.seconds
+}
+
 // Draws a candidate, and returns none if it's already in the set, or if there aren't any.
 pub fn Order.random_newcomer(self, edit rng: Rng) -> Size? {
   claim if result is some(at) {

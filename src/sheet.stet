@@ -5,26 +5,20 @@ import ./keeper { Report }
 import ./lengths
 import ./songs { Song }
 
-const headings: List<Text> = [
-  "#", "Title", "Key", "BPM", "Length", "Cost", "= key", "+ tempo", "+ energy",
-]
+const song_headings: List<Text> = ["#", "Title", "Key", "BPM", "Length"]
+const cost_headings: List<Text> = ["Cost", "= key", "+ tempo", "+ energy"]
 
-const alignments: List<unicode.Align> = [
-  :right,
-  :left,
-  :left,
-  :right,
-  :right,
-  :right,
-  :right,
-  :right,
-  :right,
-]
-
-pub fn render(best: Report, left_out: [Song], skipped: [Song]) -> Text {
+pub fn render(best: Report, left_out: [Song], skipped: [Song], shows_starts: Bool = false) -> Text {
   set = best.order.songs
-  rows = [headings] + List.filled_by(set.size, at => row(set, at))
-  played = lengths.format(set.sum(song => song.length.seconds))
+  var rows = [song_headings + cost_headings] + List.filled_by(set.size, at => row(set, at))
+  if shows_starts {
+    column: List<Text> = ["Start"] + best.order.starts().map(start => lengths.format(start))
+    for at, cell in column { rows[at].insert(song_headings.size, cell) }
+  }
+
+  alignments: List<unicode.Align> =
+    rows[0].map(heading => if heading is "Title" | "Key" { :left } else { :right })
+  played = lengths.format(best.order.seconds())
 
   var sheet = unicode.format_table(rows, alignments)
   sheet.add("\nTotal cost: {best.order.cost}\n")

@@ -2,9 +2,9 @@ import random
 import ./order { Order }
 import ./samples { lineup_of, song }
 
-fn found_by_chain_2(set: [Song]) -> Report {
+fn found_by_chain_2(set: [Song], pause: lengths.GapSeconds = 0) -> Report {
   var rng = random.new(0)
-  Report { chain: 2, order: Order.shuffled(lineup_of(set), edit rng) }
+  Report { chain: 2, order: Order.shuffled(lineup_of(set, pause), edit rng) }
 }
 
 test "the sheet has the order, each transition's cost and the chain" {
@@ -18,6 +18,27 @@ test "the sheet has the order, each transition's cost and the chain" {
 
     Total cost: 283
     Length: 9:00 of 9:00
+    Found by: chain 2
+
+    Left out for lack of time:
+      Epic (1:06:40)
+
+    Skipped:
+      Stale (3:00)
+
+    """
+}
+
+test "starts have hours from 1:00:00 up, and the set's length has the pauses" {
+  best = found_by_chain_2([song("a", seconds: 3579), song("b", seconds: 1), song("c")], 20)
+  expect render(best, [song("Epic", seconds: 4000)], [song("Stale")], shows_starts: true) == """
+    #  Title  Key  BPM  Length    Start  Cost  = key  + tempo  + energy
+    1  a      C    120   59:39     0:00
+    2  b      C    120    0:01    59:59     0      0        0         0
+    3  c      C    120    3:00  1:00:20     0      0        0         0
+
+    Total cost: 0
+    Length: 1:03:20 of 1:03:20
     Found by: chain 2
 
     Left out for lack of time:
