@@ -5,7 +5,7 @@ import cli
 import io
 import system
 import ./keeper { Patience }
-import ./lengths { Length, no_gap }
+import ./lengths { Gap, Length, no_gap }
 import ./lineup {
   Choice, Lineup, is_full, preferred, running_time, slot, time_between, time_needed,
 }
@@ -22,6 +22,7 @@ data Options {
   opener: Text,             // the title of the first song
   closer: Text,             // the title of the last song
   limit: Length,            // the longest that the set may be, as 45:00 or 1:30:00
+  gap: Gap?,                // the pause between songs, as 0:20. The sheet then shows start times
   musts: List<Text>,        // a song that's always played
   skips: List<Text>,        // a song that's never played
   pick: Bool,               // let the search choose the other songs, for the smoothest full set
@@ -37,10 +38,13 @@ Options is cli.Cli {
   opener as "--opener TITLE",
   closer as "--closer TITLE",
   limit as "--limit LENGTH",
+  gap as "--gap LENGTH",
   musts as "--must TITLE",
   skips as "--skip TITLE",
   verbose as "-v --verbose"
 }
+
+fn Options.pause(self) -> Gap { @gap else no_gap }
 
 // Each case holds the message for the user.
 type Failure = bad_input(Text) | unfinished(Text)
@@ -53,11 +57,12 @@ fn read_songs(file: cli.File) -> List<Song> {
 fn run(options: Options) {
   // The sheet is of the songs that were chosen from this list, with these options.
   claim before choose_songs(listed, given) { read_songs returned listed and given == options }
-  claim before sheet.render(best, left_out, skipped) {
+  claim before sheet.render(best, left_out, skipped, shows_starts) {
     last choose_songs returned selection
       and best.order.lineup == selection.choice.lineup
       and left_out == selection.choice.left_out(best.order.songs)
       and skipped == selection.skipped
+      and shows_starts == (options.gap is not none)
   }
 
   Selection { choice, skipped } = choose_songs(read_songs(options.file), options)
@@ -75,7 +80,8 @@ fn run(options: Options) {
   }
 
   left_out = choice.left_out(best.order.songs)
-  io.with_stdout(add => add(sheet.render(best, left_out, skipped))) catch e {
+  shows_starts = options.gap is not none
+  io.with_stdout(add => add(sheet.render(best, left_out, skipped, shows_starts))) catch e {
     fail Failure.unfinished("the output is incomplete: {e.text()}")
   }
 }

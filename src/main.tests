@@ -683,3 +683,240 @@ test "--pick doesn't leave out a song that fits, however much it costs" with sce
       .ends_with("Length: 14:45 of 14:45\nFound by: chain 1\n\nSkipped:\n  Epic (12:00)\n")
   })
 }
+
+const five_songs = """
+  title,key,tempo,length
+  Lights Up,G,124,3:20
+  Last Train Home,E,168,4:45
+  Red Diesel,E,152,3:05
+  Northbound,A,138,3:40
+  Paper Boats,D,108,3:35
+  """
+
+test "--gap shows when each song starts, and counts the pauses in the length" with scenarios {
+  sheet = """
+    #  Title            Key  BPM  Length  Start  Cost  = key  + tempo  + energy
+    1  Lights Up        G    124    3:20   0:00
+    2  Paper Boats      D    108    3:35   3:40   132     10       26        96
+    3  Northbound       A    138    3:40   7:35   100     10       90         0
+    4  Red Diesel       E    152    3:05  11:35    30     10       20         0
+    5  Last Train Home  E    168    4:45  15:00    26      0       26         0
+
+    Total cost: 288
+    Length: 19:45 of 25:00
+    Found by: chain 1
+
+    """
+
+  with_tool(() => {
+    options = `--limit 25:00 --gap 0:20`
+    expect run_gig(five_songs, options) == CommandResult { stdout: sheet }
+  })
+}
+
+test "--gap 0:00 shows starts with no pauses" with scenarios {
+  sheet = """
+    #  Title            Key  BPM  Length  Start  Cost  = key  + tempo  + energy
+    1  Lights Up        G    124    3:20   0:00
+    2  Paper Boats      D    108    3:35   3:20   132     10       26        96
+    3  Northbound       A    138    3:40   6:55   100     10       90         0
+    4  Red Diesel       E    152    3:05  10:35    30     10       20         0
+    5  Last Train Home  E    168    4:45  13:40    26      0       26         0
+
+    Total cost: 288
+    Length: 18:25 of 25:00
+    Found by: chain 1
+
+    """
+
+  with_tool(() => {
+    options = `--limit 25:00 --gap 0:00`
+    expect run_gig(five_songs, options) == CommandResult { stdout: sheet }
+  })
+}
+
+test "without --gap there are no starts and no pauses" with scenarios {
+  sheet = """
+    #  Title            Key  BPM  Length  Cost  = key  + tempo  + energy
+    1  Lights Up        G    124    3:20
+    2  Paper Boats      D    108    3:35   132     10       26        96
+    3  Northbound       A    138    3:40   100     10       90         0
+    4  Red Diesel       E    152    3:05    30     10       20         0
+    5  Last Train Home  E    168    4:45    26      0       26         0
+
+    Total cost: 288
+    Length: 18:25 of 25:00
+    Found by: chain 1
+
+    """
+
+  with_tool(() => {
+    options = `--limit 25:00`
+    expect run_gig(five_songs, options) == CommandResult { stdout: sheet }
+  })
+}
+
+test "a set of two has one pause" with scenarios {
+  listed = """
+    title,key,tempo,length
+    Lights Up,G,124,3:20
+    Last Train Home,E,168,4:45
+    """
+
+  sheet = """
+    #  Title            Key  BPM  Length  Start  Cost  = key  + tempo  + energy
+    1  Lights Up        G    124    3:20   0:00
+    2  Last Train Home  E    168    4:45   4:05   284     90      194         0
+
+    Total cost: 284
+    Length: 8:50 of 10:00
+    Found by: chain 1
+
+    """
+
+  with_tool(() => {
+    options = `--limit 10:00 --gap 0:45`
+    expect run_gig(listed, options) == CommandResult { stdout: sheet }
+  })
+}
+
+test "starts have hours from 1:00:00 up" with scenarios {
+  listed = """
+    title,key,tempo,length
+    Lights Up,G,124,3:20
+    Last Train Home,E,168,4:45
+    Wildfire,F#m,146,3:50
+    The Long Jam,D,120,55:30
+    """
+
+  sheet = """
+    #  Title            Key  BPM  Length    Start  Cost  = key  + tempo  + energy
+    1  Lights Up        G    124    3:20     0:00
+    2  The Long Jam     D    120   55:30     4:30    44     10        2        32
+    3  Wildfire         F#m  146    3:50  1:01:10    78     10       68         0
+    4  Last Train Home  E    168    4:45  1:06:10    59     10       49         0
+
+    Total cost: 181
+    Length: 1:10:55 of 1:30:00
+    Found by: chain 1
+
+    """
+
+  with_tool(() => {
+    options = `--limit 1:30:00 --gap 1:10`
+    expect run_gig(listed, options) == CommandResult { stdout: sheet }
+  })
+}
+
+test "--gap works with a must and a skip, and adds nothing to a song's own length" with scenarios {
+  listed = """
+    title,key,tempo,length
+    Lights Up,G,124,3:20
+    Last Train Home,E,168,4:45
+    River Suite,Em,100,24:00
+    Tailwind,D,140,3:05
+    Marigold,Eb,80,3:45
+    Slow River,F,72,5:00
+    """
+
+  sheet = """
+    #  Title            Key  BPM  Length  Start  Cost  = key  + tempo  + energy
+    1  Lights Up        G    124    3:20   0:00
+    2  Slow River       F     72    5:00   3:50   727     40      271       416
+    3  Tailwind         D    140    3:05   9:20   553     90      463         0
+    4  Last Train Home  E    168    4:45  12:55   119     40       79         0
+
+    Total cost: 1399
+    Length: 17:40 of 25:00
+    Found by: chain 1
+
+    Left out for lack of time:
+      River Suite (24:00)
+
+    Skipped:
+      Marigold (3:45)
+
+    """
+
+  with_tool(() => {
+    options = `--limit 25:00 --gap 0:30 --must "Slow River" --skip Marigold`
+    expect run_gig(listed, options) == CommandResult { stdout: sheet }
+  })
+}
+
+test "--gap works with --pick" with scenarios {
+  listed = """
+    title,key,tempo,length
+    Lights Up,G,124,3:20
+    Last Train Home,E,168,4:45
+    Blue Enamel,Bb,76,4:40
+    Wildfire,F#m,146,3:50
+    Cold Coffee,Gm,90,3:10
+    """
+
+  sheet = """
+    #  Title            Key  BPM  Length  Start  Cost  = key  + tempo  + energy
+    1  Lights Up        G    124    3:20   0:00
+    2  Wildfire         F#m  146    3:50   3:35    89     40       49         0
+    3  Last Train Home  E    168    4:45   7:40    59     10       49         0
+
+    Total cost: 148
+    Length: 12:25 of 13:45
+    Found by: chain 1
+
+    Left out for lack of time:
+      Blue Enamel (4:40)
+      Cold Coffee (3:10)
+
+    """
+
+  with_tool(() => {
+    options = `--limit 13:45 --gap 0:15 --pick`
+    expect run_gig(listed, options) == CommandResult { stdout: sheet }
+  })
+}
+
+test "a gap that isn't m:ss or h:mm:ss is refused by its name" with scenarios {
+  with_tool(() => {
+    for gap in ["20", "0", "''", "0:5", "0:60", "-0:20", "20s", "9223372036854775807:00"] {
+      result = run_gig(five_songs, "--limit 25:00 --gap {gap}")
+      expect result.exit_code == 2 and result.stdout == "" and result.stderr.contains("--gap")
+    }
+  })
+}
+
+test "pauses count against the limit, which they may fill exactly" with scenarios {
+  with_tool(() => {
+    options = "{pinned} --gap 0:20 --skip Epic --chains 1 --rounds 2 {each("", "--pick")}"
+    expect run_command("{options} --limit 14:45").stdout
+      .ends_with("Length: 14:45 of 14:45\nFound by: chain 1\n\nSkipped:\n  Epic (12:00)\n")
+
+    // Only "Two" fits in 10:25, and it doesn't in a second less.
+    expect run_command("{options} --limit 10:25").stdout.contains("\nLength: 10:25 of 10:25\n")
+    expect run_command("{options} --limit 10:24").stdout.contains("\nLength: 7:05 of 10:24\n")
+    expect run_command("{options} --limit 14:44").stdout.contains("\nLeft out for lack of time:\n")
+  })
+}
+
+test "pins and musts that only fit without their pauses are refused" with scenarios {
+  with_tool(() => {
+    pauses = "with a pause of 0:20 between songs"
+    expect run_command("{pinned} --limit 7:04 --gap 0:20")
+      == refusal("the opener (3:15) and the closer (3:30) don't fit in 7:04 {pauses}")
+    expect run_command("{pinned} --limit 19:24 --gap 0:20 --must Epic")
+      == refusal("the songs that must be played (18:45) don't fit in 19:24 {pauses}")
+    expect run_command("{pinned} --limit 19:25 --gap 0:20 --must Epic --rounds 1").stdout
+      .contains("\nLength: 19:25 of 19:25\n")
+    expect run_command("{pinned} --limit 6:44 --gap 0:00")
+      == refusal("the opener (3:15) and the closer (3:30) don't fit in 6:44")
+  })
+}
+
+test "a pause so long that one more would overflow still gives a sheet" with scenarios {
+  with_tool(() => {
+    options =
+      "--limit 2500000000000000:00:00 --gap {each("1000000000000000", "2000000000000000")}:00:00"
+    result = run_command("{pinned} {options} --rounds 1 {each("", "--pick")}")
+    expect result.exit_code == 0 and result.stdout.contains("\nLength: 2000000000000000:")
+  })
+}

@@ -46,8 +46,8 @@ spec fn titles_agree(listed: [Song], opener: Song, closer: Song, options: Option
 // Whether the limit also has room for the pins and the musts.
 spec fn can_honor(listed: [Song], opener: Song, closer: Song, options: Options) -> Bool {
   titles_agree(listed, opener, closer, options)
-    and time_needed(musts_of(listed, opener, closer, options), no_gap)
-      <= time_between(opener, closer, options.limit, no_gap)
+    and time_needed(musts_of(listed, opener, closer, options), options.pause())
+      <= time_between(opener, closer, options.limit, options.pause())
 }
 
 // Each listed song has one of these roles. The lists keep the order of the leader's.
@@ -129,24 +129,25 @@ fn choose_songs(listed: [Song], options: Options) -> Selection {
     }
   }
 
-  // The set has the leader's pins, musts and limit, and the rest is chosen from the top of the
+  // The set has the leader's pins, musts, limit and gap, and the rest is chosen from the top of the
   // list. With --pick, the search may choose any of the rest that fit.
   claim if succeeds {
     set = result.choice.lineup.songs
     candidates = result.choice.lineup.candidates
+    pause = options.pause()
     opener = set[0]
     closer = set[set.size - 1]
     musts = musts_of(listed, opener, closer, options)
     others = others_of(listed, opener, closer, options)
-    spare = time_between(opener, closer, options.limit, no_gap) - time_needed(musts, no_gap)
+    spare = time_between(opener, closer, options.limit, pause) - time_needed(musts, pause)
     can_honor(listed, opener, closer, options)
       and result.choice.lineup.limit == options.limit
-      and result.choice.lineup.gap == no_gap
+      and result.choice.lineup.gap == pause
       and if options.pick {
         set == [opener] + musts + [closer]
-          and is_permutation(candidates, others.filter(song => slot(song, no_gap) <= spare))
+          and is_permutation(candidates, others.filter(song => slot(song, pause) <= spare))
       } else {
-        set == [opener] + musts + preferred(others, spare, no_gap) + [closer]
+        set == [opener] + musts + preferred(others, spare, pause) + [closer]
           and candidates.is_empty()
       }
   }
@@ -174,24 +175,26 @@ fn choose_songs(listed: [Song], options: Options) -> Selection {
     songs.title_names_one_song(listed, closer)
   }
 
-  required = Lineup.new(opener, closer, musts, options.limit) catch too_long {
+  gap = options.pause()
+  required = Lineup.new(opener, closer, musts, options.limit, gap) catch too_long {
     prove not can_honor(listed, opener, closer, options)
     culprits = match too_long {
       :pins => "the opener ({opener.length}) and the closer ({closer.length})"
       :musts(seconds) => "the songs that must be played ({lengths.format(seconds)})"
     }
 
-    fail Failure.bad_input("{culprits} don't fit in {options.limit}")
+    pauses: Text = if gap == no_gap { "" } else { " with a pause of {gap} between songs" }
+    fail Failure.bad_input("{culprits} don't fit in {options.limit}{pauses}")
   }
 
   choice = if options.pick { required.open_to(others) } else { required.filled_from_top(others) }
-  spec spare = time_between(opener, closer, options.limit, no_gap) - time_needed(musts, no_gap)
-  prove spare == required.limit.seconds - running_time(required.songs, no_gap)
+  spec spare = time_between(opener, closer, options.limit, gap) - time_needed(musts, gap)
+  prove spare == required.limit.seconds - running_time(required.songs, gap)
   prove required.songs[..required.songs.size - 1] == [opener] + musts
   prove if options.pick {
-    is_permutation(choice.lineup.candidates, others.filter(song => slot(song, no_gap) <= spare))
+    is_permutation(choice.lineup.candidates, others.filter(song => slot(song, gap) <= spare))
   } else {
-    choice.lineup.songs == [opener] + musts + preferred(others, spare, no_gap) + [closer]
+    choice.lineup.songs == [opener] + musts + preferred(others, spare, gap) + [closer]
   }
 
   spec all = choice.lineup.songs + choice.unplaced + skipped
@@ -211,13 +214,13 @@ spec fn honors(set: [Song], listed: [Song], options: Options) -> Bool {
     and has_title(set[set.size - 1], options.closer)
     and are_listed(options.musts, set)
     and has_no_repeats(set)
-    and running_time(set, no_gap) <= options.limit.seconds
+    and running_time(set, options.pause()) <= options.limit.seconds
     and (every song in set { listed.has(song) and not is_named(song, options.skips) })
     and is_full(
       set,
       listed.filter(song => not is_named(song, options.skips)),
       options.limit,
-      no_gap,
+      options.pause(),
     )
 }
 
