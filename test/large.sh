@@ -23,6 +23,10 @@ check() {
     -v options="$*" '
     function fail(why) { print count " songs: " why; failed = 1; exit 1 }
     function up(x) { return x > int(x) ? int(x) + 1 : x }
+    function to_seconds(text,  parts, n) {
+      n = split(text, parts, ":")
+      return (n == 3 ? parts[1] * 3600 : 0) + parts[n - 1] * 60 + parts[n]
+    }
     BEGIN {
       split(circle, keys)
       for (i = 1; i <= 24; i++) place[keys[i]] = (i - 1) % 12
@@ -30,42 +34,48 @@ check() {
         if (words[i] == "--must") is_must[words[i + 1]] = 1
         if (words[i] == "--skip") is_skip[words[i + 1]] = 1
         if (words[i] == "--pick") picks = 1
+        if (words[i] == "--gap") { shows_starts = 1; gap = to_seconds(words[i + 1]) }
       }
     }
     FILENAME == "songs.csv" {
-      split($4, clock, ":")
-      key[$1] = $2; tempo[$1] = $3; seconds[$1] = clock[1] * 60 + clock[2]
+      key[$1] = $2; tempo[$1] = $3; seconds[$1] = to_seconds($4)
       next
     }
     { sub(/^ +/, "") }
     $1 ~ /^[0-9]+$/ {
-      order[++size] = $2; printed[size] = $6; played += seconds[$2]; seen[$2]++; is_played[$2] = 1
+      if (size > 0) played += gap
+      if (shows_starts && to_seconds($6) != played) fail($2 " does not start at " $6)
+      if (to_seconds($5) != seconds[$2]) fail($2 " does not last " $5)
+      order[++size] = $2; printed[size] = $(6 + shows_starts)
+      played += seconds[$2]; seen[$2]++; is_played[$2] = 1
     }
     $1 == "Left" || $1 == "Skipped:" { under_skipped = ($1 == "Skipped:"); above = 0 }
     $1 ~ /^s[0-9]+$/ {
       seen[$1]++
       if (under_skipped != ($1 in is_skip)) fail($1 " is under the wrong heading")
-      if (!under_skipped && played + seconds[$1] <= limit) fail("there was time for " $1)
+      if (!under_skipped && played + gap + seconds[$1] <= limit) fail("there was time for " $1)
       if (substr($1, 2) + 0 < above) fail($1 " is not in the order of the list")
       above = substr($1, 2) + 0
     }
     $1 == "Total" { printed_total = $3 }
+    $1 == "Length:" { printed_length = to_seconds($2); printed_limit = to_seconds($4) }
     END {
       if (failed) exit 1
       for (i = 1; i <= count; i++) if (seen["s" i] != 1) fail("s" i " is not there exactly once")
       if (order[1] != "s7" || order[size] != "s3") fail("a pin has moved")
       if (played > limit) fail("the set is too long")
-      spare = limit - seconds["s7"] - seconds["s3"]
+      if (printed_length != played || printed_limit != limit) fail("the line of lengths is wrong")
+      spare = limit - seconds["s7"] - gap - seconds["s3"]
       for (title in is_skip) if (title in is_played) fail(title " was not skipped")
       for (title in is_must) {
         if (!(title in is_played)) fail(title " was not played")
-        spare -= seconds[title]
+        spare -= gap + seconds[title]
       }
       for (i = 1; i <= count && !picks; i++) {
         if (i == 7 || i == 3 || ("s" i) in is_must || ("s" i) in is_skip) continue
-        fits = seconds["s" i] <= spare
+        fits = gap + seconds["s" i] <= spare
         if (fits != (("s" i) in is_played)) fail("s" i " was not given its turn from the top")
-        if (fits) spare -= seconds["s" i]
+        if (fits) spare -= gap + seconds["s" i]
       }
       for (i = 2; i <= size; i++) {
         steps = (place[key[order[i]]] - place[key[order[i - 1]]] + 12) % 12
@@ -96,6 +106,15 @@ check 40 60 --pick --chains 10000 --rounds 1
 check 5000 15000 $many --rounds 3
 check 5000 15000 $many --pick --rounds 3
 check 100000 90 $named --pick --rounds 20
+
+# Pauses take up time, and each song's start is shown.
+check 40 90 --gap 0:00
+check 40 90 $named --gap 0:20
+check 40 90 $named --gap 0:20 --pick --patience 1
+check 40 600 --gap 1:00:01 --pick
+check 5000 15000 $many --gap 0:20 --rounds 3
+check 5000 15000 $many --gap 0:20 --pick --rounds 3
+check 100000 90 $named --gap 0:20 --pick --rounds 20
 
 # One chain has nobody to race with, so a seed repeats its search exactly.
 check 200 600 --chains 1 --rounds 10 --seed 5
