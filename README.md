@@ -43,6 +43,7 @@ refused. A title is printed as the list has it. Other look-alikes are different 
 
 | Option | Default | Meaning |
 |-|-|-|
+| `--gap LENGTH` | | Pauses this long between songs, and shows when each song starts |
 | `--must TITLE` | | Always plays this song, anywhere between the pins. It can be repeated |
 | `--skip TITLE` | | Never plays this song, and lists it under "Skipped:". It can be repeated |
 | `--pick` | | Lets the search choose the other songs, as well as their order |
@@ -58,6 +59,36 @@ For over a hundred songs, raise `--rounds`, and keep `--patience` at a tenth of 
 It exits with 2 for a mistake in the list or the options, and with 3 if the output can't be written.
 Among those mistakes are a title that isn't listed, a skip that's also a pin or a must, and pins and
 musts that together run over the limit. Naming a song twice, or a pin as a must, changes nothing.
+
+## Start times, with a pause between songs
+
+    tmp/setlist examples/songs.csv --opener "Lights Up" --closer "Last Train Home" --limit 27:00 --gap 0:20
+
+```
+#  Title            Key  BPM  Length  Start  Cost  = key  + tempo  + energy
+1  Lights Up        G    124    3:20   0:00
+2  Slow River       F     72    5:00   3:40   561     40      271       250
+3  Copper Moon      Am    92    4:10   9:00    50     10       40         0
+4  Paper Boats      D    108    3:35  13:30    66     40       26         0
+5  Red Diesel       E    152    3:05  17:25   234     40      194         0
+6  Last Train Home  E    168    4:45  20:50    26      0       26         0
+
+Total cost: 937
+Length: 25:35 of 27:00
+Found by: chain 1
+
+Left out for lack of time:
+  Northbound (3:40)
+  ...
+```
+
+The gap is m:ss or h:mm:ss, and `--gap 0:00` gives start times with no pauses. There's one pause
+between each two songs, none before the opener and none after the closer. The "Length:" line includes
+them. A song's own length doesn't, and a pause adds nothing to a cost.
+
+**Pauses count against the limit,** so a song is only played if there's time for its pause too. That's
+why "Kitchen Radio" is in the first set above, and not in this one. It's the same with `--pick`, and
+pins and musts are refused if they don't fit with their pauses.
 
 ## Letting the search pick the songs
 
@@ -117,15 +148,19 @@ Proved:
 - A list that's accepted has no title twice. Which spellings count as one title is only tested.
 - Every order that a chain holds or reports, and the one that the sheet is made from, has only songs
   that were read from your list, with your opener first, your closer last, every must, no skipped
-  song and no title twice. It's within your limit, and leaves out no song that there's still time
-  for, unless you skipped it. This relies on the two checks below.
+  song and no title twice. It's within your limit, pauses included, and leaves out no song that
+  there's still time for with its pause, unless you skipped it. This relies on the two checks below.
+- Each song's start is the lengths of the songs before it, plus one pause for each of them. The set's
+  length is the closer's start plus the closer's length, and is never over the limit. Putting those
+  times on the sheet is only tested.
 - Without `--pick`, the pins and musts get their time first, and the set has each other song, from
   the top, that still fits. No song loses its place to one below it, unless that's a pin or a must.
   With `--pick`, the search is offered every other song that fits beside the pins and musts.
 - Each listed song is played, left out or skipped, just once. That the left-out songs keep the list's
   order is only tested.
 - Pins, musts and skips are refused only if one isn't listed, the pins are the same song, a song is
-  both played and skipped, or the pins and musts don't fit. Which message you get is only tested.
+  both played and skipped, or the pins and musts don't fit with their pauses. Which message you get
+  is only tested.
 - The distance between two keys is the fewest fifths from one to the other, from 0 to 6, with a minor
   key counted as its relative major.
 - Each transition's cost follows the formula above, and every order's cost, the kept one's included,
@@ -145,6 +180,7 @@ Checked at run time:
 Only tested:
 - Reading each song from the file, in the order listed, and the text of the printed sheet.
 - That titles match whatever their case or the curl of their quotes, and that look-alikes don't.
+- Reading `--gap`, and that there's no pause without it.
 - That `--chains`, `--rounds`, `--patience` and `--seed` reach the search, and the exit codes.
 - That a chain reports the best order that it has passed through, and that a restarted chain goes on
   from the order that it's handed.
