@@ -142,51 +142,52 @@ These costs favor a set that dips early and peaks late. That can't be promised f
 short set with awkward keys may still not build.
 
 ## What's proved, and what's only tested
-The proofs are about calls that return. They don't rule out a panic, or say that a search ends.
+The proofs start from the songs and options as they were read, and end before the sheet is printed.
+They don't rule out a panic, or say that a search ends.
 
 Proved:
-- A list that's accepted has no title twice. Which spellings count as one title is only tested.
-- Every order that a chain holds or reports, and the one that the sheet is made from, has only songs
-  that were read from your list, with your opener first, your closer last, every must, no skipped
-  song and no title twice. It's within your limit, pauses included, and leaves out no song that
-  there's still time for with its pause, unless you skipped it. This relies on the two checks below.
+- A list that's accepted has no title twice.
+- Every set that a chain holds or reports, and the final one, has your opener first, your closer last
+  and every must. It has only songs from your list, none twice and none that you skipped.
+- Each of those sets is within your limit, pauses included. It leaves out no song that would still fit
+  with its pause, unless you skipped it.
 - Each song's start is the lengths of the songs before it, plus one pause for each of them. The set's
-  length is the closer's start plus the closer's length, and is never over the limit. Putting those
-  times on the sheet is only tested.
-- Without `--pick`, the pins and musts get their time first, and the set has each other song, from
-  the top, that still fits. No song loses its place to one below it, unless that's a pin or a must.
-  With `--pick`, the search is offered every other song that fits beside the pins and musts.
-- Each listed song is played, left out or skipped, just once. That the left-out songs keep the list's
-  order is only tested.
+  length is the closer's start plus the closer's length.
+- The pins and musts get their time first. Without `--pick`, the set then has each other song, from
+  the top, that still fits and isn't skipped. With `--pick`, the search may choose any of the others
+  that fit beside the pins and musts.
+- Each listed song is played, left out or skipped, just once.
 - Pins, musts and skips are refused only if one isn't listed, the pins are the same song, a song is
-  both played and skipped, or the pins and musts don't fit with their pauses. Which message you get
-  is only tested.
+  both played and skipped, or the pins and musts don't fit with their pauses.
 - The distance between two keys is the fewest fifths from one to the other, from 0 to 6, with a minor
   key counted as its relative major.
 - Each transition's cost follows the formula above, and every order's cost, the kept one's included,
   is the sum of its transitions worked out from scratch.
-- Of two songs in the same key, the faster never costs more to follow with the closer.
-- No report makes the kept best cost rise. A cheaper report is always kept, a tie stays with the
-  chain that reported it first, and each chain reports under its own number.
-- The best-keeper replies with a restart just when a chain has made as many reports in a row as its
-  patience without improving, whatever the other chains report. The reply has the kept order, which
-  is never worse than the one that the chain reported.
+- Going into the closer never costs more from a faster song than from a slower one in the same key.
+- No report makes the kept best cost rise. A cheaper report is always kept, and a tie stays with the
+  chain that reported it first.
+- The best-keeper tells a chain to restart when it has made `--patience` reports in a row without
+  beating its own best, and only then. It hands over the kept order, which is never worse than the
+  one that the chain reported.
 
 Checked at run time:
-- A proof can't follow an order through the mailbox. So each report, and each order that a chain is
-  handed, is checked on arrival to be made from this run's songs, and the program panics if it
-  isn't. That only such orders are put in is proved.
+- A proof can't follow an order as it passes between a chain and the best-keeper. So each one is
+  checked on arrival to be for this run's songs, limit and gap, and the program panics if it isn't.
+  The rules above about every set rely on this check.
 
 Only tested:
-- Reading each song from the file, in the order listed, and the text of the printed sheet.
-- That titles match whatever their case or the curl of their quotes, and that look-alikes don't.
-- Reading `--gap`, and that there's no pause without it.
-- That `--chains`, `--rounds`, `--patience` and `--seed` reach the search, and the exit codes.
-- That a chain reports the best order that it has passed through, and that a restarted chain goes on
-  from the order that it's handed.
-- That one best-keeper answers every report, and that the search returns what it kept. Reports made
-  at the same time get the replies of some order of one at a time, and the kept cost stays true and
-  never rises under simulated interleavings of the chains.
+- Reading the list: that every song is read, in order, with the right key, tempo and length.
+- Reading the options, including the times in `--limit` and `--gap`, and that there's no pause without
+  `--gap`. Also that `--chains`, `--rounds`, `--patience` and `--seed` reach the search.
+- Which spellings count as one title, in the list and in pins, musts and skips.
+- All that's printed: the sheet's songs, times and costs, the order of the left-out songs, which
+  message a refusal gets, and the exit codes.
+- That the printed order is the best that any chain passed through. This needs each chain to report
+  its best, one best-keeper to hear every report, and the search to return what it kept.
+- That each chain has a number of its own, so that "Found by:" names the right one.
+- That a restarted chain goes on from the order that it's handed.
+- That reports made at the same time are answered as if they came one at a time, and that the kept
+  cost stays true and never rises however the chains take turns, in a simulation.
 - That a set builds. With all forty songs of examples/songs.csv, after "Lights Up", "Red Diesel" or
   "Copper Moon", the last third of the songs between the pins is faster on average than the first
   third, whichever song closes (test/builds.sh, and slow/builds.sh for the default search).
