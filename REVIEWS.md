@@ -39,3 +39,40 @@ None of these breaks a stated rule, but each could hurt a user. The first three 
 4. **Pauses count against the limit,** which is the open question in NOTES.md. At 27:00, `--gap 0:20`
    drops "Kitchen Radio" from README.md's set. The sheet does list it as left out. This looks right,
    since the "Length:" line could otherwise be over the limit.
+
+## 2027-01-07, at 78d9d8d: no bug found
+
+This second review looked where the first didn't. Tried on the built program:
+- `--pick` on 210 lists of 10 to 45 songs, against a separate exact search. They had musts, gaps, long
+  jams or short interludes. 209 sheets had the lowest cost possible, and one had 543 for 524.
+- About 300 runs with one medley added to a list of 40 to 200 songs, beside the same list without it.
+- The default search on up to 2,000 songs and sets of up to 358, with many short songs, a mistyped
+  length or tempo, and titles of 2,000 letters. The slowest run took 13 seconds.
+- 280 spellings of keys, against their semitones. Odd keys, tempos and times, titles that look like
+  options or like the sheet, accents typed both ways, the line in a message, and limits and gaps
+  near 2^63 seconds.
+- Repeated, empty and misspelled options, one seed on one, two and four cores, `--verbose` into a
+  closed, full or slow output, and a search that was paused for 40 seconds.
+
+### For the owner to decide
+The four questions above are still open, and these are new. None of them gives a warning. The first
+two add one row to examples/songs.csv, and use
+`--opener "Lights Up" --closer "Last Train Home" --pick`.
+
+5. **One long medley can make `--pick` miss a set that it otherwise always finds.** With
+   `Medley,C,110,40:00` and `--limit 60:00`, 11 runs of 20 played the medley, at a cost of 227. With
+   `--skip Medley`, all 20 found a set at 191, which is full without the skip too. With
+   `Medley,A,130,25:00` and `--limit 45:00`, 12 runs of 20 gave 83 for 79, and just 1 of 20 did with
+   `--rounds 1000 --patience 100`. The worst that I saw was 116 for 58, on a list of 200. README.md
+   doesn't promise the lowest cost, but it only advises more rounds for over a hundred songs. Is that
+   good enough for a band with a medley?
+6. **`--pick` favors long songs, even one whose length is a slip,** since fewer songs have fewer
+   transitions to pay for. `Medley,A,130,20:00` was in all of 20 sets of 60:00. A spreadsheet may save
+   3:45 as 03:45:00, which is read as hours. With `X,C,100,03:45:00` and `--limit 4:00:00`, the set had
+   five songs, and the search took 13 seconds. Under a shorter limit, that song is just listed as left
+   out, with its length. This follows the rules. Should README.md mention it, as it does ballads, and
+   should a song of over an hour get a warning?
+7. **Other kinds of quote still get a song played twice.** A list with `Don't Go`, `Don´t Go` (U+00B4)
+   and `Donʼt Go` (U+02BC) plays all three. One with `"Heroes"` and the German `„Heroes“` plays both.
+   README.md names the only four marks that are matched, as the ticket for quotes asked. But rule 9 in
+   NOTES.md says "however its quotes are typed". Should these match too, or should rule 9 say less?
