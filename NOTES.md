@@ -1,10 +1,5 @@
 # Notes
 
-## Open questions about the spec
-- Do the pauses of `--gap` count against `--limit`? The ticket doesn't say. They do, since they're
-  part of the set's length, and rule 1 keeps that within the limit. So a gap can leave a song out,
-  or get pins and musts refused that would fit without it.
-
 ## Rules that must always hold
 1. Every order that a chain holds or reports has my pins in place, every must, no skipped song and
    no song twice, and is within my limit, pauses included.
@@ -19,7 +14,8 @@
    improving, and only then.
 7. The chain that's named is the one that first reported the printed order.
 8. Every printed cost follows the formula in README.md.
-9. No song is played twice, however its quotes are typed.
+9. No song is played twice, whether its quotes are straight or curly: ‘ and ’ match ', and “ and ”
+   match ".
 10. Each song's start is the lengths of the songs before it, plus one pause for each of them.
 11. The time on the "Length:" line is the closer's start plus the closer's length.
 
