@@ -39,7 +39,8 @@ from the top, that still fits the limit. So **put the songs that you most want a
 When titles are compared, case and surrounding spaces don't count, ‘ and ’ count as ', and “ and ”
 count as ". So a pin, a must or a skip matches either way, and a list with both spellings is
 refused. A title is printed as the list has it. Other look-alikes are different songs: "Dont Go" and
-"Don't Go", a title with and without an invisible mark, and Turkish "Işık" and "IŞIK".
+"Don't Go", a title with any other quote mark, as in Don´t Go or „Heroes“, one with a doubled or
+no-break space inside it, one with an invisible mark, and Turkish "Işık" and "IŞIK".
 
 | Option | Default | Meaning |
 |-|-|-|
@@ -126,6 +127,10 @@ each is priced on its own transitions.
 **Picking tends to pass over ballads unless they're musts,** since slowing down for one costs so
 much. With `--must "Slow River"`, the search finds a way down to it and back up.
 
+**Picking favors long songs,** since a set of fewer songs has fewer transitions to pay for. The sheet
+doesn't warn of a very long one. A list with a long medley may need more rounds to find its cheapest
+set, as in `--rounds 1000 --patience 100`.
+
 ## The cost of a transition
 It's the sum of three parts, each rounded up. Annealing looks for the lowest total, but can't
 promise to find it. A song's tempo stands for its energy.
@@ -139,7 +144,7 @@ Slowing down into the closer is your own choice, so its tempo and energy parts a
 of two. Its key part still counts, and so does the tempo part of speeding up into the closer.
 
 These costs favor a set that dips early and peaks late. That can't be promised for every list: a
-short set with awkward keys may still not build.
+short set with awkward keys may still not build, and the sheet doesn't warn of that.
 
 ## What's proved, and what's only tested
 The proofs start from the songs and options as they were read, and end before the sheet is printed.

@@ -920,3 +920,57 @@ test "a pause so long that one more would overflow still gives a sheet" with sce
     expect result.exit_code == 0 and result.stdout.contains("\nLength: 2000000000000000:")
   })
 }
+
+// Like `run_gig`, with "Red Diesel" as the closer.
+fn run_short_gig(list_text: Str, options: Str = "--limit 30:00") -> CommandResult {
+  write_file("songs.csv", list_text)
+  pins = `--opener "Lights Up" --closer "Red Diesel"`
+  run_command("songs.csv {pins} {options} --chains 1 --seed 1")
+}
+
+test "a song is played only if there's time for its pause too" with scenarios {
+  listed = """
+    title,key,tempo,length
+    Lights Up,G,124,3:20
+    Paper Boats,D,108,3:35
+    Northbound,A,138,3:40
+    Red Diesel,E,152,3:05
+    """
+
+  exact_fit = """
+    #  Title        Key  BPM  Length  Start  Cost  = key  + tempo  + energy
+    1  Lights Up    G    124    3:20   0:00
+    2  Paper Boats  D    108    3:35   3:40   164     10       26       128
+    3  Northbound   A    138    3:40   7:35   100     10       90         0
+    4  Red Diesel   E    152    3:05  11:35    30     10       20         0
+
+    Total cost: 294
+    Length: 14:40 of 14:40
+    Found by: chain 1
+
+    """
+
+  a_second_short = """
+    #  Title        Key  BPM  Length  Start  Cost  = key  + tempo  + energy
+    1  Lights Up    G    124    3:20   0:00
+    2  Paper Boats  D    108    3:35   3:40   228     10       26       192
+    3  Red Diesel   E    152    3:05   7:35   234     40      194         0
+
+    Total cost: 462
+    Length: 10:40 of 14:39
+    Found by: chain 1
+
+    Left out for lack of time:
+      Northbound (3:40)
+
+    """
+  with_tool(() => {
+    expect run_short_gig(listed, "--limit 14:40 --gap 0:20") == CommandResult { stdout: exact_fit }
+    expect run_short_gig(listed, "--limit 14:39 --gap 0:20")
+      == CommandResult { stdout: a_second_short }
+
+    pins = "the opener (3:20) and the closer (3:05)"
+    expect run_short_gig(listed, "--limit 6:25 --gap 0:01")
+      == refusal("{pins} don't fit in 6:25 with a pause of 0:01 between songs")
+  })
+}

@@ -165,6 +165,10 @@ test "two marks in a title match just when they count as the same" {
 
 test "a dotless i is a letter of its own" { expect_compared("Işık", "IŞIK", is_same: false) }
 
+test "a doubled or no-break space inside a title makes another title" {
+  expect_compared("Slow River", "Slow{each("  ", "\u{a0}")}River", is_same: false)
+}
+
 test "a damaged list is read or refused, without a panic" (position: u8, new_byte: u8) {
   var bytes = concat([header, "\"One, Two\",Bb minor,120,3:00\nThree,F#,90,1:02:03\n"])
   bytes[Int(position) % bytes.size] = new_byte
