@@ -974,3 +974,89 @@ test "a song is played only if there's time for its pause too" with scenarios {
       == refusal("{pins} don't fit in 6:25 with a pause of 0:01 between songs")
   })
 }
+
+fn hidden_songs_refusal(line: Int) -> CommandResult {
+  refusal("line {line}: a quoted cell runs over several lines, and may hide songs")
+}
+
+test "ditto marks don't make a song vanish" with scenarios {
+  listed = """
+    title,key,tempo,length,notes
+    Lights Up,G,124,3:20,capo 2
+    Paper Boats,D,108,3:35,"
+    Northbound,A,138,3:40,"
+    Red Diesel,E,152,3:05,
+
+    """
+  with_tool(() => { expect run_short_gig(listed) == hidden_songs_refusal(3) })
+}
+
+test "ditto marks don't give a song the next one's tempo and length" with scenarios {
+  listed = """
+    title,key,notes,tempo,length
+
+    Lights Up,G,capo 2,124,3:20
+    Paper Boats,D,",108,3:35
+    Northbound,A,",138,3:40
+    Red Diesel,E,,152,3:05
+
+    """
+  with_tool(() => {
+    expect run_short_gig(listed.replace("\n", "\r\n")) == hidden_songs_refusal(4)
+  })
+}
+
+test "stray quotes don't join three songs into one title" with scenarios {
+  listed = """
+    title,key,tempo,length
+    Lights Up,G,124,3:20
+    "Paper Boats,D,108,3:35
+    Northbound,A,138,3:40
+    Wildfire 12",F#m,146,3:50
+    Red Diesel,E,152,3:05
+
+    """
+  with_tool(() => { expect run_short_gig(listed) == hidden_songs_refusal(3) })
+}
+
+test "a real note is refused too, if it has several lines and a row's commas" with scenarios {
+  listed = """
+    title,key,tempo,length,notes
+    Lights Up,G,124,3:20,"capo 2
+    count in"
+    Paper Boats,D,108,3:35,"capo 2, slow intro
+    D, G, A, Bm"
+    Northbound,A,138,3:40,
+    Red Diesel,E,152,3:05,
+
+    """
+  with_tool(() => { expect run_short_gig(listed) == hidden_songs_refusal(4) })
+}
+
+test "a note may have many commas, or several lines, or be a quoted ditto mark" with scenarios {
+  listed = """
+    title,key,tempo,length,notes
+    Lights Up,G,124,3:20,"G, C, D, Em, Am, Bm"
+    Paper Boats,D,108,3:35,"capo 2, slow intro
+    D, G, A"
+    Northbound,A,138,3:40,\"\"\"\"
+    Red Diesel,E,152,3:05,
+
+    """
+
+  sheet = """
+    #  Title        Key  BPM  Length  Cost  = key  + tempo  + energy
+    1  Lights Up    G    124    3:20
+    2  Paper Boats  D    108    3:35   164     10       26       128
+    3  Northbound   A    138    3:40   100     10       90         0
+    4  Red Diesel   E    152    3:05    30     10       20         0
+
+    Total cost: 294
+    Length: 13:40 of 30:00
+    Found by: chain 1
+
+    """
+  with_tool(() => {
+    expect run_short_gig(listed) == CommandResult { stdout: sheet }
+  })
+}
