@@ -1,5 +1,26 @@
 # Notes
 
+## Open questions about the spec
+- Should the rule on cells of several lines refuse more? The owner asked for that one rule, with every
+  other list read as before, and also for rule 12. The two clash on lists like these, where no one cell
+  has enough commas. The program keeps to the owner's rule, so **Northbound still vanishes from both,
+  with no warning.**
+
+  Ditto marks in three columns:
+
+      title,key,tempo,length,capo,singer,notes
+      Paper Boats,D,108,3:35,",","
+      Northbound,A,138,3:40,",","
+
+  A row that's also a cell short:
+
+      title,key,tempo,length,singer,notes
+      Paper Boats,D,108,3:35,Ann,"
+      Northbound,A,138,3:40,"
+
+  Counting the commas in all the cells of a row of several lines would catch the first. Refusing a
+  cell that begins with a line break would catch both. Either would refuse some real notes too.
+
 ## Rules that must always hold
 1. Every order that a chain holds or reports has my pins in place, every must, no skipped song and
    no song twice, and is within my limit, pauses included.
@@ -18,6 +39,9 @@
    match ".
 10. Each song's start is the lengths of the songs before it, plus one pause for each of them.
 11. The time on the "Length:" line is the closer's start plus the closer's length.
+12. Quote marks never make a song's row vanish: each song that I listed is played, left out or
+    skipped, with its own key, tempo and length, or the list is refused. For where this doesn't hold
+    yet, see the open question above.
 
 ## Other rules that a user would notice
 - Two songs can't share a title, and the opener can't also be the closer, so a reprise needs a title
@@ -26,6 +50,8 @@
   around a name or a cell are ignored. A list is refused if it names one of the four columns twice,
   or if a song's row and the header differ in their number of cells.
 - A list must be UTF-8, with commas between its cells. A mistake in a row is reported with its line.
+- A cell runs over more than one line if it has an LF or a CR in it, even at its start or its end. The
+  limit on such a cell's commas applies to the header's own cells too.
 - A key's letter must be a capital, since charts disagree on what "a" means. ♯ and ♭ are accepted,
   and two spellings of one key, such as F# and Gb, are 0 steps apart.
 - A tempo is from 1 to 10,000. A length or a limit is m:ss or h:mm:ss, and at least a second. A gap is

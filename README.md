@@ -36,6 +36,17 @@ minute) and `length` (`3:45`). The set has the opener, the closer, any musts, an
 from the top, that still fits the limit. So **put the songs that you most want at the top,** or use
 `--pick`.
 
+**Don't use ditto marks,** since CSV reads all that's between two quote marks as one cell, even other
+songs' rows. So a list is refused if any cell, in any column, both runs over more than one line and
+holds at least as many commas as there are between the header's cells:
+
+    setlist: line 3: a quoted cell runs over several lines, and may hide songs
+
+That's the line where the cell's row starts. The limit applies to real notes too: with five columns, a
+note of several lines may have three commas at most, and a note of one line may have any number. It
+doesn't catch every slip. For instance, a song can still vanish if there are ditto marks in three
+columns, or if a row with a stray quote is also a cell short.
+
 When titles are compared, case and surrounding spaces don't count, ‘ and ’ count as ', and “ and ”
 count as ". So a pin, a must or a skip matches either way, and a list with both spellings is
 refused. A title is printed as the list has it. Other look-alikes are different songs: "Dont Go" and
@@ -182,6 +193,8 @@ Checked at run time:
 
 Only tested:
 - Reading the list: that every song is read, in order, with the right key, tempo and length.
+- That a list with stray quotes is read whole or refused, for two quotes in any cells, and for ditto
+  marks in one or two columns of notes. Also the limit on the commas in a cell of several lines.
 - Reading the options, including the times in `--limit` and `--gap`, and that there's no pause without
   `--gap`. Also that `--chains`, `--rounds`, `--patience` and `--seed` reach the search.
 - Which spellings count as one title, in the list and in pins, musts and skips.

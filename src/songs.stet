@@ -20,6 +20,7 @@ pub table Mistake | message: Str {
 pub type ListError =
   | missing_column(line: Int, Text)
   | bad_song(line: Int, Mistake)
+  | may_hide_songs(line: Int)
   | bad_csv(csv.ParseError)
 
 pub ListError is Shown {
@@ -27,6 +28,8 @@ pub ListError is Shown {
     match self {
       :missing_column(line, name) => "line {line}: the header must name a column \"{name}\""
       :bad_song(line, mistake) => "line {line}: {mistake.message}"
+      :may_hide_songs(line) =>
+        "line {line}: a quoted cell runs over several lines, and may hide songs"
       :bad_csv(error) => "{error}"
     }
   }
@@ -73,6 +76,7 @@ fn parse_rows(text: Str) -> List<Song> {
     invariant has_no_repeats(songs)
     invariant every song in songs { titles.has(title_key(song.title)) }
 
+    check_for_hidden_songs(rows, names.size)
     if rows.row.size != names.size {
       fail csv.ParseError { line: rows.line, kind: :wrong_cell_count }
     }
@@ -95,9 +99,21 @@ fn next_filled_row(edit rows: csv.Reader) -> Bool {
   false
 }
 
+// CSV reads all that's between two stray quotes, such as ditto marks, as one cell. A cell that has
+// swallowed a row has its line break and its commas.
+fn check_for_hidden_songs(rows: csv.Reader, column_count: Size) {
+  for cell in rows.row {
+    has_line_break = cell.has('\n') or cell.has('\r')
+    if has_line_break and cell.count(",") >= column_count - 1 {
+      fail ListError.may_hide_songs(rows.line)
+    }
+  }
+}
+
 // Returns the names of all the columns, in lower case.
 fn read_header(edit rows: csv.Reader) -> List<Text> {
   if not next_filled_row(edit rows) { fail ListError.missing_column(1, columns[0]) }
+  check_for_hidden_songs(rows, rows.row.size)
   names = rows.row.map(name => unicode.trim(name).lower_ascii())
   for column in columns {
     if not names.has(column) { fail ListError.missing_column(rows.line, column) }

@@ -45,7 +45,7 @@ test "two stray quotes lose no song, wherever they are" {
   line_end = each("\n", "\r\n")
   width = rows[0].size
   for first in 0..rows.size * width {
-    for second in first + 1..rows.size * width {
+    for second in first..rows.size * width {
       var typed = copy rows
       typed[first / width][first % width].insert(0, `"`)
       typed[second / width][second % width].add(`"`)
