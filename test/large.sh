@@ -116,6 +116,20 @@ check 5000 15000 $many --gap 0:20 --rounds 3
 check 5000 15000 $many --gap 0:20 --pick --rounds 3
 check 100000 90 $named --gap 0:20 --pick --rounds 20
 
+# Notes of two lines are read, and ditto marks far down a long list are refused by their line.
+awk 'BEGIN {
+  print "title,key,tempo,length,notes"
+  for (i = 1; i <= 100000; i++) printf "s%d,C,120,3:00,\"capo 2, slow\nD, G, A\"\n", i
+}' > notes.csv
+"$PROGRAM" notes.csv --opener s7 --closer s3 --limit 30:00 --rounds 1 > sheet
+[ "$(grep -c ' s[0-9]' sheet)" = 100000 ]
+printf 'One,C,120,3:00,"\nTwo,C,120,3:00,"\n' >> notes.csv
+code=0
+"$PROGRAM" notes.csv --opener s7 --closer s3 --limit 30:00 --rounds 1 > sheet 2> err || code=$?
+[ "$code" = 2 ]
+[ ! -s sheet ]
+grep -qx 'setlist: line 200002: a quoted cell runs over several lines, and may hide songs' err
+
 # One chain has nobody to race with, so a seed repeats its search exactly.
 check 200 600 --chains 1 --rounds 10 --seed 5
 mv sheet first_sheet
