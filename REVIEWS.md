@@ -1,5 +1,8 @@
 # Reviews
 
+The owner has answered questions 1 to 7 below. The first led to the limit on cells of several lines,
+and the others changed nothing in the program. README.md has the answers.
+
 ## 2027-01-07, at decea9a: no bug found
 
 Tried on the built program:
