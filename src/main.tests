@@ -1,9 +1,11 @@
 // These tests run the real main on a simulated machine.
 import shlex
-import server/scenarios { CommandResult, run_command, start_command, write_file }
+import server/scenarios { CommandResult, run_command, start_command }
+
+with scenarios
 
 // The pins aren't at the ends of the list, and "Epic" is too long for a set of 20 minutes.
-const list = """
+const short_list = """
   title,key,tempo,length
   Three,Bm,120,4:00
   Last,A,130,3:30
@@ -14,11 +16,31 @@ const list = """
 
 const pinned = "songs.csv --opener first --closer Last"
 
-fn with_tool(scene: fn()) {
+fn with_list(list: Str, scene: fn()) {
   scenarios.run(main, autostart: false, files: [("songs.csv", list)], scene)
 }
 
-fn refusal(message: Str) -> CommandResult {
+// Runs the command on a new machine, whose songs.csv holds `list`.
+fn run_tool(arguments: Str, list: Str = short_list) -> CommandResult {
+  var result: CommandResult? = none
+  with_list(list, () => { result = run_command(arguments) })
+  result else panic("the scene has run")
+}
+
+// Runs one chain with a fixed seed, so that even the chain that's named is known.
+fn run_gig(
+  list: Str,
+  options: Str,
+  opener: Str = "Lights Up",
+  closer: Str = "Last Train Home",
+) -> CommandResult {
+  pins = shlex.join(["--opener", opener, "--closer", closer])
+  run_tool("songs.csv {pins} {options} --chains 1 --seed 1", list)
+}
+
+fn printed(sheet: Str) -> CommandResult { CommandResult { stdout: sheet } }
+
+fn refused(message: Str) -> CommandResult {
   CommandResult { exit_code: 2, stderr: "setlist: {message}\n" }
 }
 
@@ -38,101 +60,75 @@ const best_sheet = """
 
   """
 
-test "it prints the best order of the songs that fit" with scenarios {
-  with_tool(() => {
-    expect run_command("{pinned} --limit 20:00 --chains 1 --rounds 2")
-      == CommandResult { stdout: best_sheet }
-  })
+test "it prints the best order of the songs that fit" {
+  expect run_tool("{pinned} --limit 20:00 --chains 1 --rounds 2") == printed(best_sheet)
 }
 
-test "--verbose tells of new best orders and restarts" with scenarios {
-  with_tool(() => {
-    expect run_command("{pinned} --limit 20:00 --chains 1 --rounds 4 --patience 2 -v")
-      == CommandResult {
-        stdout: best_sheet,
-        stderr: "chain 1 found cost 60\nchain 1 restarts from cost 60\n",
-      }
-  })
+test "--verbose tells of new best orders and restarts" {
+  expect run_tool("{pinned} --limit 20:00 --chains 1 --rounds 4 --patience 2 -v") == CommandResult {
+    stdout: best_sheet,
+    stderr: "chain 1 found cost 60\nchain 1 restarts from cost 60\n",
+  }
 }
 
-test "a limit with room for only the pins gives a set of two" with scenarios {
-  with_tool(() => {
-    result = run_command("{pinned} --limit 6:45 --rounds 2")
-    expect result.exit_code == 0
-      and result.stdout.contains("\nTotal cost: 180\nLength: 6:45 of 6:45\n")
-  })
+test "a limit with room for only the pins gives a set of two" {
+  result = run_tool("{pinned} --limit 6:45 --rounds 2")
+  expect result.exit_code == 0
+    and result.stdout.contains("\nTotal cost: 180\nLength: 6:45 of 6:45\n")
 }
 
 // Counts the restarts in a set of only the pins, where no chain can ever improve.
 fn restarts(options: Str) -> Int {
-  run_command("{pinned} --limit 6:45 -v {options}").stderr.count("restarts")
+  run_tool("{pinned} --limit 6:45 -v {options}").stderr.count("restarts")
 }
 
-test "the search has the chains, rounds and patience that are asked for" with scenarios {
-  with_tool(() => {
-    expect restarts("--chains 3 --rounds 10 --patience 2") == 3 * 4
-    expect restarts("--chains 3 --rounds 11 --patience 2") == 3 * 5
-  })
+test "the search has the chains, rounds and patience that are asked for" {
+  expect restarts("--chains 3 --rounds 10 --patience 2") == 3 * 4
+  expect restarts("--chains 3 --rounds 11 --patience 2") == 3 * 5
 }
 
-test "by default it has 8 chains, 200 rounds and a patience of 20" with scenarios {
-  with_tool(() => {
-    expect restarts("--rounds 2 --patience 1") == 8
-    expect restarts("--chains 1 --patience 1") == 199
-    expect restarts("--chains 1 --rounds 20") == 0 and restarts("--chains 1 --rounds 21") == 1
-  })
+test "by default it has 8 chains, 200 rounds and a patience of 20" {
+  expect restarts("--rounds 2 --patience 1") == 8
+  expect restarts("--chains 1 --patience 1") == 199
+  expect restarts("--chains 1 --rounds 20") == 0 and restarts("--chains 1 --rounds 21") == 1
 }
 
-test "pins that can't be honored are refused" with scenarios {
-  with_tool(() => {
-    expect run_command("{pinned} --limit 6:44")
-      == refusal("the opener (3:15) and the closer (3:30) don't fit in 6:44")
-    expect run_command("songs.csv --opener Nope --closer Last --limit 20:00")
-      == refusal(`the opener "Nope" isn't in the list`)
-    expect run_command("songs.csv --opener First --closer Nope --limit 20:00")
-      == refusal(`the closer "Nope" isn't in the list`)
-    expect run_command("songs.csv --opener Last --closer last --limit 20:00")
-      == refusal("the opener and the closer are the same song")
-  })
+test "pins that can't be honored are refused" {
+  expect run_tool("{pinned} --limit 6:44")
+    == refused("the opener (3:15) and the closer (3:30) don't fit in 6:44")
+  expect run_tool("songs.csv --opener Nope --closer Last --limit 20:00")
+    == refused(`the opener "Nope" isn't in the list`)
+  expect run_tool("songs.csv --opener First --closer Nope --limit 20:00")
+    == refused(`the closer "Nope" isn't in the list`)
+  expect run_tool("songs.csv --opener Last --closer last --limit 20:00")
+    == refused("the opener and the closer are the same song")
 }
 
-test "a list that can't be read is refused" with scenarios {
-  with_tool(() => {
-    expect run_command("x --opener a --closer b --limit 20:00")
-      == refusal(`"x": no such file or folder`)
-    write_file("songs.csv", "{list}\nOdd,H,100,3:00")
-    expect run_command("{pinned} --limit 20:00")
-      == refusal("line 7: the key must be one such as C, F#m or Bb minor")
-  })
+test "a list that can't be read is refused" {
+  expect run_tool("x --opener a --closer b --limit 20:00") == refused(`"x": no such file or folder`)
+  listed = "{short_list}\nOdd,H,100,3:00"
+  expect run_tool("{pinned} --limit 20:00", listed)
+    == refused("line 7: the key must be one such as C, F#m or Bb minor")
 }
 
-test "an option out of range is refused by its name" with scenarios {
-  with_tool(() => {
-    for option in ["--chains", "--rounds", "--patience"] {
-      result = run_command("{pinned} --limit 20:00 {option} 0")
-      expect result.exit_code == 2 and result.stdout == "" and result.stderr.contains(option)
-    }
+test "an option out of range is refused by its name" {
+  for option in ["--chains", "--rounds", "--patience"] {
+    result = run_tool("{pinned} --limit 20:00 {option} 0")
+    expect result.exit_code == 2 and result.stdout == "" and result.stderr.contains(option)
+  }
 
-    expect run_command("{pinned} --limit 20").stderr.contains("must be a length such as")
-  })
+  expect run_tool("{pinned} --limit 20").stderr.contains("must be a length such as")
 }
 
-test "a reader that goes away ends the tool with 141" with scenarios {
-  with_tool(() => {
+test "a reader that goes away ends the tool with 141" {
+  with_list(short_list, () => {
     process = start_command("{pinned} --limit 20:00 --rounds 1")
     process.close_output()
     expect process.wait_for_exit(1m) == 141
   })
 }
 
-// Runs one chain with a fixed seed, so that even the chain that's named is known.
-fn run_on(list_text: Str, opener: Str, closer: Str, limit: Str) -> CommandResult {
-  write_file("songs.csv", list_text)
-  pins = shlex.join(["--opener", opener, "--closer", closer])
-  run_command("songs.csv {pins} --limit {limit} --chains 1 --seed 1")
-}
-
-test "a set builds, and then drops into a slow closer" with scenarios {
+test "a set builds, and then drops into a slow closer" {
   listed = """
     title,key,tempo,length
     Lights Up,G,124,3:20
@@ -161,12 +157,11 @@ test "a set builds, and then drops into a slow closer" with scenarios {
     Found by: chain 1
 
     """
-  with_tool(() => {
-    expect run_on(listed, "Lights Up", "Harbor Song", "30:00") == CommandResult { stdout: sheet }
-  })
+
+  expect run_gig(listed, "--limit 30:00", closer: "Harbor Song") == printed(sheet)
 }
 
-test "after a fast opener, a set dips at once and then builds" with scenarios {
+test "after a fast opener, a set dips at once and then builds" {
   listed = """
     title,key,tempo,length
     Neon Prairie,A,150,3:45
@@ -197,14 +192,12 @@ test "after a fast opener, a set dips at once and then builds" with scenarios {
       Slow River (5:00)
 
     """
-  with_tool(() => {
-    expect run_on(listed, "Neon Prairie", "Ferris Wheel", "25:00")
-      == CommandResult { stdout: sheet }
-  })
+
+  expect run_gig(listed, "--limit 25:00", opener: "Neon Prairie", closer: "Ferris Wheel")
+    == printed(sheet)
 }
 
-test "the drop into the closer is free in a set of two, but its change of key isn't"
-    with scenarios {
+test "the drop into the closer is free in a set of two, but its change of key isn't" {
   listed = """
     title,key,tempo,length
     Runaway Mile,B,160,2:50
@@ -221,13 +214,12 @@ test "the drop into the closer is free in a set of two, but its change of key is
     Found by: chain 1
 
     """
-  with_tool(() => {
-    expect run_on(listed, "Runaway Mile", "Porch Light", "10:00") == CommandResult { stdout: sheet }
-  })
+
+  expect run_gig(listed, "--limit 10:00", opener: "Runaway Mile", closer: "Porch Light")
+    == printed(sheet)
 }
 
-test "a drop between the pins costs energy, and speeding up into the closer costs tempo"
-    with scenarios {
+test "a drop between the pins costs energy, and speeding up into the closer costs tempo" {
   listed = """
     title,key,tempo,length
     Lights Up,G,124,3:20
@@ -258,14 +250,11 @@ test "a drop between the pins costs energy, and speeding up into the closer cost
       Northbound (3:40)
 
     """
-  with_tool(() => {
-    expect run_on(listed, "Lights Up", "Last Train Home", "27:00")
-      == CommandResult { stdout: sheet }
-  })
+
+  expect run_gig(listed, "--limit 27:00") == printed(sheet)
 }
 
-test "a pin is found whichever way its apostrophes curl, and is printed as it's listed"
-    with scenarios {
+test "a pin is found whichever way its apostrophes curl, and is printed as it's listed" {
   listed = """
     title,key,tempo,length
     Don’t Look Down,G,124,3:20
@@ -284,14 +273,12 @@ test "a pin is found whichever way its apostrophes curl, and is printed as it's 
     Found by: chain 1
 
     """
-  with_tool(() => {
-    expect run_on(listed, "don't look down", "Rock ‘n’ Rust", "15:00")
-      == CommandResult { stdout: sheet }
-  })
+
+  expect run_gig(listed, "--limit 15:00", opener: "don't look down", closer: "Rock ‘n’ Rust")
+    == printed(sheet)
 }
 
-test "double quotes match either way too, but a missing apostrophe makes another title"
-    with scenarios {
+test "double quotes match either way too, but a missing apostrophe makes another title" {
   listed = """
     title,key,tempo,length
     The “Lucky” One,C,100,3:00
@@ -310,13 +297,12 @@ test "double quotes match either way too, but a missing apostrophe makes another
     Found by: chain 1
 
     """
-  with_tool(() => {
-    expect run_on(listed, "The \"Lucky\" One", "Don’t Go", "9:00")
-      == CommandResult { stdout: sheet }
-  })
+
+  expect run_gig(listed, "--limit 9:00", opener: "The \"Lucky\" One", closer: "Don’t Go")
+    == printed(sheet)
 }
 
-test "a song that's listed with both apostrophes isn't played twice" with scenarios {
+test "a song that's listed with both apostrophes isn't played twice" {
   listed = """
     title,key,tempo,length
     Don't Look Down,G,124,3:20
@@ -324,33 +310,22 @@ test "a song that's listed with both apostrophes isn't played twice" with scenar
     Don’t Look Down,A,150,3:45
     """
 
-  with_tool(() => {
-    expect run_on(listed, "Don't Look Down", "Tailwind", "15:00")
-      == refusal("line 4: an earlier song has the same title")
-  })
+  expect run_gig(listed, "--limit 15:00", opener: "Don't Look Down", closer: "Tailwind")
+    == refused("line 4: an earlier song has the same title")
 }
 
-test "pins that differ only in their apostrophes are the same song" with scenarios {
+test "pins that differ only in their apostrophes are the same song" {
   listed = """
     title,key,tempo,length
     Don’t Look Down,G,124,3:20
     Tailwind,D,140,3:05
     """
 
-  with_tool(() => {
-    expect run_on(listed, "Don't Look Down", "Don’t Look Down", "15:00")
-      == refusal("the opener and the closer are the same song")
-  })
+  expect run_gig(listed, "--limit 15:00", opener: "Don't Look Down", closer: "Don’t Look Down")
+    == refused("the opener and the closer are the same song")
 }
 
-// Like `run_on`, with the pins of README.md and any other options.
-fn run_gig(list_text: Str, options: Str) -> CommandResult {
-  write_file("songs.csv", list_text)
-  pins = `--opener "Lights Up" --closer "Last Train Home"`
-  run_command("songs.csv {pins} {options} --chains 1 --seed 1")
-}
-
-test "skipped songs aren't played, and are listed once each in the list's order" with scenarios {
+test "skipped songs aren't played, and are listed once each in the list's order" {
   listed = """
     title,key,tempo,length
     Lights Up,G,124,3:20
@@ -384,24 +359,20 @@ test "skipped songs aren't played, and are listed once each in the list's order"
 
     """
 
-  with_tool(() => {
-    options = `--limit 29:00 --skip "Sunday Shoes" --skip "slow river"` + ` --skip "Slow River"`
-    expect run_gig(listed, options) == CommandResult { stdout: sheet }
-  })
+  options = `--limit 29:00 --skip "Sunday Shoes" --skip "slow river" --skip "Slow River"`
+  expect run_gig(listed, options) == printed(sheet)
 }
 
-test "a skip that's unknown, or that's a pin, is refused" with scenarios {
-  with_tool(() => {
-    expect run_command("{pinned} --limit 20:00 --skip Two --skip 'No, Never'")
-      == refusal(`the song "No, Never" isn't in the list`)
-    expect run_command("{pinned} --limit 20:00 --skip FIRST")
-      == refusal(`"First" can't be both played and skipped`)
-    expect run_command("{pinned} --limit 20:00 --skip Two --skip last")
-      == refusal(`"Last" can't be both played and skipped`)
-  })
+test "a skip that's unknown, or that's a pin, is refused" {
+  expect run_tool("{pinned} --limit 20:00 --skip Two --skip 'No, Never'")
+    == refused(`the song "No, Never" isn't in the list`)
+  expect run_tool("{pinned} --limit 20:00 --skip FIRST")
+    == refused(`"First" can't be both played and skipped`)
+  expect run_tool("{pinned} --limit 20:00 --skip Two --skip last")
+    == refused(`"Last" can't be both played and skipped`)
 }
 
-test "musts get their time first, and once, however often they're named" with scenarios {
+test "musts get their time first, and once, however often they're named" {
   listed = """
     title,key,tempo,length
     Lights Up,G,124,3:20
@@ -435,14 +406,11 @@ test "musts get their time first, and once, however often they're named" with sc
 
     """
 
-  with_tool(() => {
-    options = `--limit 23:00 --must Wildfire --must "don't look down"`
-      + ` --must WILDFIRE --must "Lights Up"`
-    expect run_gig(listed, options) == CommandResult { stdout: sheet }
-  })
+  musts = `--must Wildfire --must "don't look down" --must WILDFIRE --must "Lights Up"`
+  expect run_gig(listed, "--limit 23:00 {musts}") == printed(sheet)
 }
 
-test "a must can't be skipped, however its title is typed" with scenarios {
+test "a must can't be skipped, however its title is typed" {
   listed = """
     title,key,tempo,length
     Lights Up,G,124,3:20
@@ -452,32 +420,26 @@ test "a must can't be skipped, however its title is typed" with scenarios {
     Don’t Look Down,A,138,3:40
     """
 
-  with_tool(() => {
-    options = `--limit 30:00 --must "Don’t Look Down" --skip "don't look down"`
-    expect run_gig(listed, options) == refusal(`"Don’t Look Down" can't be both played and skipped`)
-  })
+  options = `--limit 30:00 --must "Don’t Look Down" --skip "don't look down"`
+  expect run_gig(listed, options) == refused(`"Don’t Look Down" can't be both played and skipped`)
 }
 
-test "a must that's unknown, or that there's no time for, is refused" with scenarios {
-  with_tool(() => {
-    expect run_command("{pinned} --limit 20:00 --must Two --must Nope")
-      == refusal(`the song "Nope" isn't in the list`)
-    expect run_command("{pinned} --limit 18:44 --must Epic --must epic --must Last")
-      == refusal("the songs that must be played (18:45) don't fit in 18:44")
-    expect run_command("{pinned} --limit 6:44 --must Epic")
-      == refusal("the opener (3:15) and the closer (3:30) don't fit in 6:44")
-  })
+test "a must that's unknown, or that there's no time for, is refused" {
+  expect run_tool("{pinned} --limit 20:00 --must Two --must Nope")
+    == refused(`the song "Nope" isn't in the list`)
+  expect run_tool("{pinned} --limit 18:44 --must Epic --must epic --must Last")
+    == refused("the songs that must be played (18:45) don't fit in 18:44")
+  expect run_tool("{pinned} --limit 6:44 --must Epic")
+    == refused("the opener (3:15) and the closer (3:30) don't fit in 6:44")
 }
 
-test "musts that are too long to add up in 64 bits are refused like any others" with scenarios {
-  with_tool(() => {
-    write_file("songs.csv", "{list}\nA,C,60,2000000000000000:00:00\nB,C,60,2000000000000000:00:00")
-    expect run_command("{pinned} --limit 20:00 --must A --must B")
-      == refusal("the songs that must be played (4000000000000000:06:45) don't fit in 20:00")
-  })
+test "musts that are too long to add up in 64 bits are refused like any others" {
+  listed = "{short_list}\nA,C,60,2000000000000000:00:00\nB,C,60,2000000000000000:00:00"
+  expect run_tool("{pinned} --limit 20:00 --must A --must B", listed)
+    == refused("the songs that must be played (4000000000000000:06:45) don't fit in 20:00")
 }
 
-test "--pick chooses the songs that flow best" with scenarios {
+test "--pick chooses the songs that flow best" {
   listed = """
     title,key,tempo,length
     Lights Up,G,124,3:20
@@ -519,13 +481,10 @@ test "--pick chooses the songs that flow best" with scenarios {
 
     """
 
-  with_tool(() => {
-    options = `--limit 27:00 --pick`
-    expect run_gig(listed, options) == CommandResult { stdout: sheet }
-  })
+  expect run_gig(listed, "--limit 27:00 --pick") == printed(sheet)
 }
 
-test "--pick works around a must and a skip" with scenarios {
+test "--pick works around a must and a skip" {
   listed = """
     title,key,tempo,length
     Lights Up,G,124,3:20
@@ -569,13 +528,11 @@ test "--pick works around a must and a skip" with scenarios {
 
     """
 
-  with_tool(() => {
-    options = `--limit 27:00 --pick --must "Copper Moon" --skip Northbound`
-    expect run_gig(listed, options) == CommandResult { stdout: sheet }
-  })
+  options = `--limit 27:00 --pick --must "Copper Moon" --skip Northbound`
+  expect run_gig(listed, options) == printed(sheet)
 }
 
-test "--pick compares full sets of different sizes, and counts an exact fit" with scenarios {
+test "--pick compares full sets of different sizes, and counts an exact fit" {
   listed = """
     title,key,tempo,length
     Lights Up,G,124,3:20
@@ -607,13 +564,10 @@ test "--pick compares full sets of different sizes, and counts an exact fit" wit
 
     """
 
-  with_tool(() => {
-    options = `--limit 17:55 --pick`
-    expect run_gig(listed, options) == CommandResult { stdout: sheet }
-  })
+  expect run_gig(listed, "--limit 17:55 --pick") == printed(sheet)
 }
 
-test "--pick chooses even when there's room for only one song" with scenarios {
+test "--pick chooses even when there's room for only one song" {
   listed = """
     title,key,tempo,length
     Lights Up,G,124,3:20
@@ -641,13 +595,10 @@ test "--pick chooses even when there's room for only one song" with scenarios {
 
     """
 
-  with_tool(() => {
-    options = `--limit 13:05 --pick`
-    expect run_gig(listed, options) == CommandResult { stdout: sheet }
-  })
+  expect run_gig(listed, "--limit 13:05 --pick") == printed(sheet)
 }
 
-test "--pick still refuses musts that don't fit" with scenarios {
+test "--pick still refuses musts that don't fit" {
   listed = """
     title,key,tempo,length
     Lights Up,G,124,3:20
@@ -658,30 +609,24 @@ test "--pick still refuses musts that don't fit" with scenarios {
     Slow River,F,72,5:00
     """
 
-  with_tool(() => {
-    options = `--limit 17:14 --pick --must "Slow River" --must "Copper Moon"`
-    expect run_gig(listed, options)
-      == refusal(`the songs that must be played (17:15) don't fit in 17:14`)
-  })
+  options = `--limit 17:14 --pick --must "Slow River" --must "Copper Moon"`
+  expect run_gig(listed, options)
+    == refused(`the songs that must be played (17:15) don't fit in 17:14`)
 }
 
-test "--pick changes nothing when every song fits, or none does" with scenarios {
-  with_tool(() => {
-    options = "{pinned} --limit {each("6:45", "9:44", "25:45")} --chains 1 --rounds 2"
-    picked = run_command("{options} --pick")
-    expect picked.exit_code == 0 and picked == run_command(options)
-  })
+test "--pick changes nothing when every song fits, or none does" {
+  options = "{pinned} --limit {each("6:45", "9:44", "25:45")} --chains 1 --rounds 2"
+  picked = run_tool("{options} --pick")
+  expect picked.exit_code == 0 and picked == run_tool(options)
 }
 
-test "--pick doesn't leave out a song that fits, however much it costs" with scenarios {
-  with_tool(() => {
-    write_file("songs.csv", "{list}\nDirge,F#,40,1:00")
-    options = "{pinned} --pick --skip Epic --chains 1 --rounds 2"
-    expect run_command("{options} --limit 14:44").stdout
-      .ends_with("Left out for lack of time:\n  Dirge (1:00)\n\nSkipped:\n  Epic (12:00)\n")
-    expect run_command("{options} --limit 14:45").stdout
-      .ends_with("Length: 14:45 of 14:45\nFound by: chain 1\n\nSkipped:\n  Epic (12:00)\n")
-  })
+test "--pick doesn't leave out a song that fits, however much it costs" {
+  listed = "{short_list}\nDirge,F#,40,1:00"
+  options = "{pinned} --pick --skip Epic --chains 1 --rounds 2"
+  expect run_tool("{options} --limit 14:44", listed).stdout
+    .ends_with("Left out for lack of time:\n  Dirge (1:00)\n\nSkipped:\n  Epic (12:00)\n")
+  expect run_tool("{options} --limit 14:45", listed).stdout
+    .ends_with("Length: 14:45 of 14:45\nFound by: chain 1\n\nSkipped:\n  Epic (12:00)\n")
 }
 
 const five_songs = """
@@ -693,7 +638,7 @@ const five_songs = """
   Paper Boats,D,108,3:35
   """
 
-test "--gap shows when each song starts, and counts the pauses in the length" with scenarios {
+test "--gap shows when each song starts, and counts the pauses in the length" {
   sheet = """
     #  Title            Key  BPM  Length  Start  Cost  = key  + tempo  + energy
     1  Lights Up        G    124    3:20   0:00
@@ -708,13 +653,10 @@ test "--gap shows when each song starts, and counts the pauses in the length" wi
 
     """
 
-  with_tool(() => {
-    options = `--limit 25:00 --gap 0:20`
-    expect run_gig(five_songs, options) == CommandResult { stdout: sheet }
-  })
+  expect run_gig(five_songs, "--limit 25:00 --gap 0:20") == printed(sheet)
 }
 
-test "--gap 0:00 shows starts with no pauses" with scenarios {
+test "--gap 0:00 shows starts with no pauses" {
   sheet = """
     #  Title            Key  BPM  Length  Start  Cost  = key  + tempo  + energy
     1  Lights Up        G    124    3:20   0:00
@@ -729,13 +671,10 @@ test "--gap 0:00 shows starts with no pauses" with scenarios {
 
     """
 
-  with_tool(() => {
-    options = `--limit 25:00 --gap 0:00`
-    expect run_gig(five_songs, options) == CommandResult { stdout: sheet }
-  })
+  expect run_gig(five_songs, "--limit 25:00 --gap 0:00") == printed(sheet)
 }
 
-test "without --gap there are no starts and no pauses" with scenarios {
+test "without --gap there are no starts and no pauses" {
   sheet = """
     #  Title            Key  BPM  Length  Cost  = key  + tempo  + energy
     1  Lights Up        G    124    3:20
@@ -750,13 +689,10 @@ test "without --gap there are no starts and no pauses" with scenarios {
 
     """
 
-  with_tool(() => {
-    options = `--limit 25:00`
-    expect run_gig(five_songs, options) == CommandResult { stdout: sheet }
-  })
+  expect run_gig(five_songs, "--limit 25:00") == printed(sheet)
 }
 
-test "a set of two has one pause" with scenarios {
+test "a set of two has one pause" {
   listed = """
     title,key,tempo,length
     Lights Up,G,124,3:20
@@ -774,13 +710,10 @@ test "a set of two has one pause" with scenarios {
 
     """
 
-  with_tool(() => {
-    options = `--limit 10:00 --gap 0:45`
-    expect run_gig(listed, options) == CommandResult { stdout: sheet }
-  })
+  expect run_gig(listed, "--limit 10:00 --gap 0:45") == printed(sheet)
 }
 
-test "starts have hours from 1:00:00 up" with scenarios {
+test "starts have hours from 1:00:00 up" {
   listed = """
     title,key,tempo,length
     Lights Up,G,124,3:20
@@ -802,13 +735,10 @@ test "starts have hours from 1:00:00 up" with scenarios {
 
     """
 
-  with_tool(() => {
-    options = `--limit 1:30:00 --gap 1:10`
-    expect run_gig(listed, options) == CommandResult { stdout: sheet }
-  })
+  expect run_gig(listed, "--limit 1:30:00 --gap 1:10") == printed(sheet)
 }
 
-test "--gap works with a must and a skip, and adds nothing to a song's own length" with scenarios {
+test "--gap works with a must and a skip, and adds nothing to a song's own length" {
   listed = """
     title,key,tempo,length
     Lights Up,G,124,3:20
@@ -838,13 +768,11 @@ test "--gap works with a must and a skip, and adds nothing to a song's own lengt
 
     """
 
-  with_tool(() => {
-    options = `--limit 25:00 --gap 0:30 --must "Slow River" --skip Marigold`
-    expect run_gig(listed, options) == CommandResult { stdout: sheet }
-  })
+  options = `--limit 25:00 --gap 0:30 --must "Slow River" --skip Marigold`
+  expect run_gig(listed, options) == printed(sheet)
 }
 
-test "--gap works with --pick" with scenarios {
+test "--gap works with --pick" {
   listed = """
     title,key,tempo,length
     Lights Up,G,124,3:20
@@ -870,65 +798,47 @@ test "--gap works with --pick" with scenarios {
 
     """
 
-  with_tool(() => {
-    options = `--limit 13:45 --gap 0:15 --pick`
-    expect run_gig(listed, options) == CommandResult { stdout: sheet }
-  })
+  expect run_gig(listed, "--limit 13:45 --gap 0:15 --pick") == printed(sheet)
 }
 
-test "a gap that isn't m:ss or h:mm:ss is refused by its name" with scenarios {
-  with_tool(() => {
-    for gap in ["20", "0", "''", "0:5", "0:60", "-0:20", "20s", "9223372036854775807:00"] {
-      result = run_gig(five_songs, "--limit 25:00 --gap {gap}")
-      expect result.exit_code == 2 and result.stdout == "" and result.stderr.contains("--gap")
-    }
-  })
+test "a gap that isn't m:ss or h:mm:ss is refused by its name" {
+  for gap in ["20", "0", "''", "0:5", "0:60", "-0:20", "20s", "9223372036854775807:00"] {
+    result = run_gig(five_songs, "--limit 25:00 --gap {gap}")
+    expect result.exit_code == 2 and result.stdout == "" and result.stderr.contains("--gap")
+  }
 }
 
-test "pauses count against the limit, which they may fill exactly" with scenarios {
-  with_tool(() => {
-    options = "{pinned} --gap 0:20 --skip Epic --chains 1 --rounds 2 {each("", "--pick")}"
-    expect run_command("{options} --limit 14:45").stdout
-      .ends_with("Length: 14:45 of 14:45\nFound by: chain 1\n\nSkipped:\n  Epic (12:00)\n")
+test "pauses count against the limit, which they may fill exactly" {
+  options = "{pinned} --gap 0:20 --skip Epic --chains 1 --rounds 2 {each("", "--pick")}"
+  expect run_tool("{options} --limit 14:45").stdout
+    .ends_with("Length: 14:45 of 14:45\nFound by: chain 1\n\nSkipped:\n  Epic (12:00)\n")
 
-    // Only "Two" fits in 10:25, and it doesn't in a second less.
-    expect run_command("{options} --limit 10:25").stdout.contains("\nLength: 10:25 of 10:25\n")
-    expect run_command("{options} --limit 10:24").stdout.contains("\nLength: 7:05 of 10:24\n")
-    expect run_command("{options} --limit 14:44").stdout.contains("\nLeft out for lack of time:\n")
-  })
+  // Only "Two" fits in 10:25, and it doesn't in a second less.
+  expect run_tool("{options} --limit 10:25").stdout.contains("\nLength: 10:25 of 10:25\n")
+  expect run_tool("{options} --limit 10:24").stdout.contains("\nLength: 7:05 of 10:24\n")
+  expect run_tool("{options} --limit 14:44").stdout.contains("\nLeft out for lack of time:\n")
 }
 
-test "pins and musts that only fit without their pauses are refused" with scenarios {
-  with_tool(() => {
-    pauses = "with a pause of 0:20 between songs"
-    expect run_command("{pinned} --limit 7:04 --gap 0:20")
-      == refusal("the opener (3:15) and the closer (3:30) don't fit in 7:04 {pauses}")
-    expect run_command("{pinned} --limit 19:24 --gap 0:20 --must Epic")
-      == refusal("the songs that must be played (18:45) don't fit in 19:24 {pauses}")
-    expect run_command("{pinned} --limit 19:25 --gap 0:20 --must Epic --rounds 1").stdout
-      .contains("\nLength: 19:25 of 19:25\n")
-    expect run_command("{pinned} --limit 6:44 --gap 0:00")
-      == refusal("the opener (3:15) and the closer (3:30) don't fit in 6:44")
-  })
+test "pins and musts that only fit without their pauses are refused" {
+  pauses = "with a pause of 0:20 between songs"
+  expect run_tool("{pinned} --limit 7:04 --gap 0:20")
+    == refused("the opener (3:15) and the closer (3:30) don't fit in 7:04 {pauses}")
+  expect run_tool("{pinned} --limit 19:24 --gap 0:20 --must Epic")
+    == refused("the songs that must be played (18:45) don't fit in 19:24 {pauses}")
+  expect run_tool("{pinned} --limit 19:25 --gap 0:20 --must Epic --rounds 1").stdout
+    .contains("\nLength: 19:25 of 19:25\n")
+  expect run_tool("{pinned} --limit 6:44 --gap 0:00")
+    == refused("the opener (3:15) and the closer (3:30) don't fit in 6:44")
 }
 
-test "a pause so long that one more would overflow still gives a sheet" with scenarios {
-  with_tool(() => {
-    options =
-      "--limit 2500000000000000:00:00 --gap {each("1000000000000000", "2000000000000000")}:00:00"
-    result = run_command("{pinned} {options} --rounds 1 {each("", "--pick")}")
-    expect result.exit_code == 0 and result.stdout.contains("\nLength: 2000000000000000:")
-  })
+test "a pause so long that one more would overflow still gives a sheet" {
+  options =
+    "--limit 2500000000000000:00:00 --gap {each("1000000000000000", "2000000000000000")}:00:00"
+  result = run_tool("{pinned} {options} --rounds 1 {each("", "--pick")}")
+  expect result.exit_code == 0 and result.stdout.contains("\nLength: 2000000000000000:")
 }
 
-// Like `run_gig`, with "Red Diesel" as the closer.
-fn run_short_gig(list_text: Str, options: Str = "--limit 30:00") -> CommandResult {
-  write_file("songs.csv", list_text)
-  pins = `--opener "Lights Up" --closer "Red Diesel"`
-  run_command("songs.csv {pins} {options} --chains 1 --seed 1")
-}
-
-test "a song is played only if there's time for its pause too" with scenarios {
+test "a song is played only if there's time for its pause too" {
   listed = """
     title,key,tempo,length
     Lights Up,G,124,3:20
@@ -964,22 +874,21 @@ test "a song is played only if there's time for its pause too" with scenarios {
       Northbound (3:40)
 
     """
-  with_tool(() => {
-    expect run_short_gig(listed, "--limit 14:40 --gap 0:20") == CommandResult { stdout: exact_fit }
-    expect run_short_gig(listed, "--limit 14:39 --gap 0:20")
-      == CommandResult { stdout: a_second_short }
 
-    pins = "the opener (3:20) and the closer (3:05)"
-    expect run_short_gig(listed, "--limit 6:25 --gap 0:01")
-      == refusal("{pins} don't fit in 6:25 with a pause of 0:01 between songs")
-  })
+  expect run_gig(listed, "--limit 14:40 --gap 0:20", closer: "Red Diesel") == printed(exact_fit)
+  expect run_gig(listed, "--limit 14:39 --gap 0:20", closer: "Red Diesel")
+    == printed(a_second_short)
+
+  pins = "the opener (3:20) and the closer (3:05)"
+  expect run_gig(listed, "--limit 6:25 --gap 0:01", closer: "Red Diesel")
+    == refused("{pins} don't fit in 6:25 with a pause of 0:01 between songs")
 }
 
-fn hidden_songs_refusal(line: Int) -> CommandResult {
-  refusal("line {line}: a quoted cell runs over several lines, and may hide songs")
+fn refused_for_hidden_songs(line: Int) -> CommandResult {
+  refused("line {line}: a quoted cell runs over several lines, and may hide songs")
 }
 
-test "ditto marks don't make a song vanish" with scenarios {
+test "ditto marks don't make a song vanish" {
   listed = """
     title,key,tempo,length,notes
     Lights Up,G,124,3:20,capo 2
@@ -988,10 +897,11 @@ test "ditto marks don't make a song vanish" with scenarios {
     Red Diesel,E,152,3:05,
 
     """
-  with_tool(() => { expect run_short_gig(listed) == hidden_songs_refusal(3) })
+
+  expect run_gig(listed, "--limit 30:00", closer: "Red Diesel") == refused_for_hidden_songs(3)
 }
 
-test "ditto marks don't give a song the next one's tempo and length" with scenarios {
+test "ditto marks don't give a song the next one's tempo and length" {
   listed = """
     title,key,notes,tempo,length
 
@@ -1001,12 +911,12 @@ test "ditto marks don't give a song the next one's tempo and length" with scenar
     Red Diesel,E,,152,3:05
 
     """
-  with_tool(() => {
-    expect run_short_gig(listed.replace("\n", "\r\n")) == hidden_songs_refusal(4)
-  })
+
+  expect run_gig(listed.replace("\n", "\r\n"), "--limit 30:00", closer: "Red Diesel")
+    == refused_for_hidden_songs(4)
 }
 
-test "stray quotes don't join three songs into one title" with scenarios {
+test "stray quotes don't join three songs into one title" {
   listed = """
     title,key,tempo,length
     Lights Up,G,124,3:20
@@ -1016,10 +926,11 @@ test "stray quotes don't join three songs into one title" with scenarios {
     Red Diesel,E,152,3:05
 
     """
-  with_tool(() => { expect run_short_gig(listed) == hidden_songs_refusal(3) })
+
+  expect run_gig(listed, "--limit 30:00", closer: "Red Diesel") == refused_for_hidden_songs(3)
 }
 
-test "a real note is refused too, if it has several lines and a row's commas" with scenarios {
+test "a real note is refused too, if it has several lines and a row's commas" {
   listed = """
     title,key,tempo,length,notes
     Lights Up,G,124,3:20,"capo 2
@@ -1030,10 +941,11 @@ test "a real note is refused too, if it has several lines and a row's commas" wi
     Red Diesel,E,152,3:05,
 
     """
-  with_tool(() => { expect run_short_gig(listed) == hidden_songs_refusal(4) })
+
+  expect run_gig(listed, "--limit 30:00", closer: "Red Diesel") == refused_for_hidden_songs(4)
 }
 
-test "a note may have many commas, or several lines, or be a quoted ditto mark" with scenarios {
+test "a note may have many commas, or several lines, or be a quoted ditto mark" {
   listed = """
     title,key,tempo,length,notes
     Lights Up,G,124,3:20,"G, C, D, Em, Am, Bm"
@@ -1056,7 +968,6 @@ test "a note may have many commas, or several lines, or be a quoted ditto mark" 
     Found by: chain 1
 
     """
-  with_tool(() => {
-    expect run_short_gig(listed) == CommandResult { stdout: sheet }
-  })
+
+  expect run_gig(listed, "--limit 30:00", closer: "Red Diesel") == printed(sheet)
 }
