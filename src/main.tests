@@ -1,6 +1,7 @@
 // These tests run the real main on a simulated machine.
 import shlex
 import server/scenarios { CommandResult, run_command, start_command }
+import ./repertoire { list_of, top_songs }
 
 with scenarios
 
@@ -129,6 +130,7 @@ test "a reader that goes away ends the tool with 141" {
 }
 
 test "a set builds, and then drops into a slow closer" {
+  // "Harbor Song" and "Red Diesel" aren't in their usual keys here.
   listed = """
     title,key,tempo,length
     Lights Up,G,124,3:20
@@ -162,18 +164,10 @@ test "a set builds, and then drops into a slow closer" {
 }
 
 test "after a fast opener, a set dips at once and then builds" {
-  listed = """
-    title,key,tempo,length
-    Neon Prairie,A,150,3:45
-    Ferris Wheel,Bm,120,3:25
-    Northbound,A,138,3:40
-    Dime Store Crown,D,128,3:15
-    One More Round,A,164,3:15
-    Paper Boats,D,108,3:35
-    Wildfire,F#m,146,3:50
-    Slow River,F,72,5:00
-    """
-
+  listed = list_of([
+    "Neon Prairie", "Ferris Wheel", "Northbound", "Dime Store Crown", "One More Round",
+    "Paper Boats", "Wildfire", "Slow River",
+  ])
   sheet = """
     #  Title             Key  BPM  Length  Cost  = key  + tempo  + energy
     1  Neon Prairie      A    150    3:45
@@ -198,12 +192,7 @@ test "after a fast opener, a set dips at once and then builds" {
 }
 
 test "the drop into the closer is free in a set of two, but its change of key isn't" {
-  listed = """
-    title,key,tempo,length
-    Runaway Mile,B,160,2:50
-    Porch Light,C,88,3:55
-    """
-
+  listed = list_of(["Runaway Mile", "Porch Light"])
   sheet = """
     #  Title         Key  BPM  Length  Cost  = key  + tempo  + energy
     1  Runaway Mile  B    160    2:50
@@ -220,18 +209,7 @@ test "the drop into the closer is free in a set of two, but its change of key is
 }
 
 test "a drop between the pins costs energy, and speeding up into the closer costs tempo" {
-  listed = """
-    title,key,tempo,length
-    Lights Up,G,124,3:20
-    Last Train Home,E,168,4:45
-    Copper Moon,Am,92,4:10
-    Paper Boats,D,108,3:35
-    Red Diesel,E,152,3:05
-    Slow River,F,72,5:00
-    Northbound,A,138,3:40
-    Kitchen Radio,C,116,2:55
-    """
-
+  listed = top_songs(8)
   sheet = """
     #  Title            Key  BPM  Length  Cost  = key  + tempo  + energy
     1  Lights Up        G    124    3:20
@@ -326,19 +304,10 @@ test "pins that differ only in their apostrophes are the same song" {
 }
 
 test "skipped songs aren't played, and are listed once each in the list's order" {
-  listed = """
-    title,key,tempo,length
-    Lights Up,G,124,3:20
-    Last Train Home,E,168,4:45
-    Copper Moon,Am,92,4:10
-    Paper Boats,D,108,3:35
-    Red Diesel,E,152,3:05
-    Slow River,F,72,5:00
-    Northbound,A,138,3:40
-    Kitchen Radio,C,116,2:55
-    Sunday Shoes,F,112,2:45
-    """
-
+  listed = list_of([
+    "Lights Up", "Last Train Home", "Copper Moon", "Paper Boats", "Red Diesel", "Slow River",
+    "Northbound", "Kitchen Radio", "Sunday Shoes",
+  ])
   sheet = """
     #  Title            Key  BPM  Length  Cost  = key  + tempo  + energy
     1  Lights Up        G    124    3:20
@@ -373,19 +342,10 @@ test "a skip that's unknown, or that's a pin, is refused" {
 }
 
 test "musts get their time first, and once, however often they're named" {
-  listed = """
-    title,key,tempo,length
-    Lights Up,G,124,3:20
-    Last Train Home,E,168,4:45
-    Copper Moon,Am,92,4:10
-    Paper Boats,D,108,3:35
-    Red Diesel,E,152,3:05
-    Slow River,F,72,5:00
-    Don’t Look Down,A,138,3:40
-    Kitchen Radio,C,116,2:55
-    Wildfire,F#m,146,3:50
-    """
-
+  listed = list_of([
+    "Lights Up", "Last Train Home", "Copper Moon", "Paper Boats", "Red Diesel", "Slow River",
+    "Don’t Look Down", "Kitchen Radio", "Wildfire",
+  ])
   sheet = """
     #  Title            Key  BPM  Length  Cost  = key  + tempo  + energy
     1  Lights Up        G    124    3:20
@@ -411,15 +371,8 @@ test "musts get their time first, and once, however often they're named" {
 }
 
 test "a must can't be skipped, however its title is typed" {
-  listed = """
-    title,key,tempo,length
-    Lights Up,G,124,3:20
-    Last Train Home,E,168,4:45
-    Copper Moon,Am,92,4:10
-    Paper Boats,D,108,3:35
-    Don’t Look Down,A,138,3:40
-    """
-
+  listed =
+    list_of(["Lights Up", "Last Train Home", "Copper Moon", "Paper Boats", "Don’t Look Down"])
   options = `--limit 30:00 --must "Don’t Look Down" --skip "don't look down"`
   expect run_gig(listed, options) == refused(`"Don’t Look Down" can't be both played and skipped`)
 }
@@ -440,23 +393,7 @@ test "musts that are too long to add up in 64 bits are refused like any others" 
 }
 
 test "--pick chooses the songs that flow best" {
-  listed = """
-    title,key,tempo,length
-    Lights Up,G,124,3:20
-    Last Train Home,E,168,4:45
-    Copper Moon,Am,92,4:10
-    Paper Boats,D,108,3:35
-    Red Diesel,E,152,3:05
-    Slow River,F,72,5:00
-    Northbound,A,138,3:40
-    Kitchen Radio,C,116,2:55
-    Salt and Smoke,Dm,84,4:25
-    Half Past June,G,102,3:30
-    Wildfire,F#m,146,3:50
-    Blue Enamel,Bb,76,4:40
-    Dime Store Crown,D,128,3:15
-    """
-
+  listed = top_songs(13)
   sheet = """
     #  Title             Key  BPM  Length  Cost  = key  + tempo  + energy
     1  Lights Up         G    124    3:20
@@ -485,23 +422,7 @@ test "--pick chooses the songs that flow best" {
 }
 
 test "--pick works around a must and a skip" {
-  listed = """
-    title,key,tempo,length
-    Lights Up,G,124,3:20
-    Last Train Home,E,168,4:45
-    Copper Moon,Am,92,4:10
-    Paper Boats,D,108,3:35
-    Red Diesel,E,152,3:05
-    Slow River,F,72,5:00
-    Northbound,A,138,3:40
-    Kitchen Radio,C,116,2:55
-    Salt and Smoke,Dm,84,4:25
-    Half Past June,G,102,3:30
-    Wildfire,F#m,146,3:50
-    Blue Enamel,Bb,76,4:40
-    Dime Store Crown,D,128,3:15
-    """
-
+  listed = top_songs(13)
   sheet = """
     #  Title             Key  BPM  Length  Cost  = key  + tempo  + energy
     1  Lights Up         G    124    3:20
@@ -533,18 +454,10 @@ test "--pick works around a must and a skip" {
 }
 
 test "--pick compares full sets of different sizes, and counts an exact fit" {
-  listed = """
-    title,key,tempo,length
-    Lights Up,G,124,3:20
-    Last Train Home,E,168,4:45
-    Long Haul,A,146,8:00
-    Tailwind,D,140,3:05
-    Slow River,F,72,5:00
-    Runaway Mile,B,160,2:50
-    Neon Prairie,A,150,3:45
-    Little Thunder,G,134,3:00
-    """
-
+  listed = list_of([
+    "Lights Up", "Last Train Home", "Long Haul", "Tailwind", "Slow River", "Runaway Mile",
+    "Neon Prairie", "Little Thunder",
+  ])
   sheet = """
     #  Title            Key  BPM  Length  Cost  = key  + tempo  + energy
     1  Lights Up        G    124    3:20
@@ -568,16 +481,8 @@ test "--pick compares full sets of different sizes, and counts an exact fit" {
 }
 
 test "--pick chooses even when there's room for only one song" {
-  listed = """
-    title,key,tempo,length
-    Lights Up,G,124,3:20
-    Last Train Home,E,168,4:45
-    Slow River,F,72,5:00
-    Paper Boats,D,108,3:35
-    Wildfire,F#m,146,3:50
-    Northbound,A,138,3:40
-    """
-
+  listed =
+    list_of(["Lights Up", "Last Train Home", "Slow River", "Paper Boats", "Wildfire", "Northbound"])
   sheet = """
     #  Title            Key  BPM  Length  Cost  = key  + tempo  + energy
     1  Lights Up        G    124    3:20
@@ -599,16 +504,7 @@ test "--pick chooses even when there's room for only one song" {
 }
 
 test "--pick still refuses musts that don't fit" {
-  listed = """
-    title,key,tempo,length
-    Lights Up,G,124,3:20
-    Last Train Home,E,168,4:45
-    Copper Moon,Am,92,4:10
-    Paper Boats,D,108,3:35
-    Red Diesel,E,152,3:05
-    Slow River,F,72,5:00
-    """
-
+  listed = top_songs(6)
   options = `--limit 17:14 --pick --must "Slow River" --must "Copper Moon"`
   expect run_gig(listed, options)
     == refused(`the songs that must be played (17:15) don't fit in 17:14`)
@@ -629,14 +525,8 @@ test "--pick doesn't leave out a song that fits, however much it costs" {
     .ends_with("Length: 14:45 of 14:45\nFound by: chain 1\n\nSkipped:\n  Epic (12:00)\n")
 }
 
-const five_songs = """
-  title,key,tempo,length
-  Lights Up,G,124,3:20
-  Last Train Home,E,168,4:45
-  Red Diesel,E,152,3:05
-  Northbound,A,138,3:40
-  Paper Boats,D,108,3:35
-  """
+const five_songs =
+  list_of(["Lights Up", "Last Train Home", "Red Diesel", "Northbound", "Paper Boats"])
 
 test "--gap shows when each song starts, and counts the pauses in the length" {
   sheet = """
@@ -693,12 +583,7 @@ test "without --gap there are no starts and no pauses" {
 }
 
 test "a set of two has one pause" {
-  listed = """
-    title,key,tempo,length
-    Lights Up,G,124,3:20
-    Last Train Home,E,168,4:45
-    """
-
+  listed = top_songs(2)
   sheet = """
     #  Title            Key  BPM  Length  Start  Cost  = key  + tempo  + energy
     1  Lights Up        G    124    3:20   0:00
@@ -714,14 +599,7 @@ test "a set of two has one pause" {
 }
 
 test "starts have hours from 1:00:00 up" {
-  listed = """
-    title,key,tempo,length
-    Lights Up,G,124,3:20
-    Last Train Home,E,168,4:45
-    Wildfire,F#m,146,3:50
-    The Long Jam,D,120,55:30
-    """
-
+  listed = list_of(["Lights Up", "Last Train Home", "Wildfire", "The Long Jam"])
   sheet = """
     #  Title            Key  BPM  Length    Start  Cost  = key  + tempo  + energy
     1  Lights Up        G    124    3:20     0:00
@@ -739,16 +617,8 @@ test "starts have hours from 1:00:00 up" {
 }
 
 test "--gap works with a must and a skip, and adds nothing to a song's own length" {
-  listed = """
-    title,key,tempo,length
-    Lights Up,G,124,3:20
-    Last Train Home,E,168,4:45
-    River Suite,Em,100,24:00
-    Tailwind,D,140,3:05
-    Marigold,Eb,80,3:45
-    Slow River,F,72,5:00
-    """
-
+  listed =
+    list_of(["Lights Up", "Last Train Home", "River Suite", "Tailwind", "Marigold", "Slow River"])
   sheet = """
     #  Title            Key  BPM  Length  Start  Cost  = key  + tempo  + energy
     1  Lights Up        G    124    3:20   0:00
@@ -773,15 +643,7 @@ test "--gap works with a must and a skip, and adds nothing to a song's own lengt
 }
 
 test "--gap works with --pick" {
-  listed = """
-    title,key,tempo,length
-    Lights Up,G,124,3:20
-    Last Train Home,E,168,4:45
-    Blue Enamel,Bb,76,4:40
-    Wildfire,F#m,146,3:50
-    Cold Coffee,Gm,90,3:10
-    """
-
+  listed = list_of(["Lights Up", "Last Train Home", "Blue Enamel", "Wildfire", "Cold Coffee"])
   sheet = """
     #  Title            Key  BPM  Length  Start  Cost  = key  + tempo  + energy
     1  Lights Up        G    124    3:20   0:00
@@ -839,14 +701,7 @@ test "a pause so long that one more would overflow still gives a sheet" {
 }
 
 test "a song is played only if there's time for its pause too" {
-  listed = """
-    title,key,tempo,length
-    Lights Up,G,124,3:20
-    Paper Boats,D,108,3:35
-    Northbound,A,138,3:40
-    Red Diesel,E,152,3:05
-    """
-
+  listed = list_of(["Lights Up", "Paper Boats", "Northbound", "Red Diesel"])
   exact_fit = """
     #  Title        Key  BPM  Length  Start  Cost  = key  + tempo  + energy
     1  Lights Up    G    124    3:20   0:00
