@@ -1,4 +1,5 @@
-// These tests run the real main on a simulated machine.
+// Runs the real main on a simulated machine. This file has the helpers for that, and the tests of
+// the search's options and of exit codes. The command's other tests are in command/, by topic.
 import shlex
 import server/scenarios { CommandResult, run_command, start_command }
 import ./repertoire { list_of, top_songs }
@@ -6,7 +7,7 @@ import ./repertoire { list_of, top_songs }
 with scenarios
 
 // The pins aren't at the ends of the list, and "Epic" is too long for a set of 20 minutes.
-const short_list = """
+pub const short_list = """
   title,key,tempo,length
   Three,Bm,120,4:00
   Last,A,130,3:30
@@ -15,21 +16,21 @@ const short_list = """
   First,C,100,3:15
   """
 
-const pinned = "songs.csv --opener first --closer Last"
+pub const pinned = "songs.csv --opener first --closer Last"
 
 fn with_list(list: Str, scene: fn()) {
   scenarios.run(main, autostart: false, files: [("songs.csv", list)], scene)
 }
 
 // Runs the command on a new machine, whose songs.csv holds `list`.
-fn run_tool(arguments: Str, list: Str = short_list) -> CommandResult {
+pub fn run_tool(arguments: Str, list: Str = short_list) -> CommandResult {
   var result: CommandResult? = none
   with_list(list, () => { result = run_command(arguments) })
   result else panic("the scene has run")
 }
 
 // Runs one chain with a fixed seed, so that even the chain that's named is known.
-fn run_gig(
+pub fn run_gig(
   list: Str,
   options: Str,
   opener: Str = "Lights Up",
@@ -39,9 +40,9 @@ fn run_gig(
   run_tool("songs.csv {pins} {options} --chains 1 --seed 1", list)
 }
 
-fn printed(sheet: Str) -> CommandResult { CommandResult { stdout: sheet } }
+pub fn printed(sheet: Str) -> CommandResult { CommandResult { stdout: sheet } }
 
-fn refused(message: Str) -> CommandResult {
+pub fn refused(message: Str) -> CommandResult {
   CommandResult { exit_code: 2, stderr: "setlist: {message}\n" }
 }
 
@@ -105,13 +106,6 @@ test "pins that can't be honored are refused" {
     == refused("the opener and the closer are the same song")
 }
 
-test "a list that can't be read is refused" {
-  expect run_tool("x --opener a --closer b --limit 20:00") == refused(`"x": no such file or folder`)
-  listed = "{short_list}\nOdd,H,100,3:00"
-  expect run_tool("{pinned} --limit 20:00", listed)
-    == refused("line 7: the key must be one such as C, F#m or Bb minor")
-}
-
 test "an option out of range is refused by its name" {
   for option in ["--chains", "--rounds", "--patience"] {
     result = run_tool("{pinned} --limit 20:00 {option} 0")
@@ -127,180 +121,6 @@ test "a reader that goes away ends the tool with 141" {
     process.close_output()
     expect process.wait_for_exit(1m) == 141
   })
-}
-
-test "a set builds, and then drops into a slow closer" {
-  // "Harbor Song" and "Red Diesel" aren't in their usual keys here.
-  listed = """
-    title,key,tempo,length
-    Lights Up,G,124,3:20
-    Harbor Song,C,68,5:20
-    Tailwind,D,140,3:05
-    Gravel Road,G,94,3:50
-    Red Diesel,D,152,3:05
-    Matchbook,C,104,2:40
-    Kitchen Radio,C,116,2:55
-    Little Thunder,G,134,3:00
-    """
-
-  sheet = """
-    #  Title           Key  BPM  Length  Cost  = key  + tempo  + energy
-    1  Lights Up       G    124    3:20
-    2  Gravel Road     G     94    3:50   193      0       90       103
-    3  Matchbook       C    104    2:40    20     10       10         0
-    4  Kitchen Radio   C    116    2:55    15      0       15         0
-    5  Little Thunder  G    134    3:00    43     10       33         0
-    6  Tailwind        D    140    3:05    14     10        4         0
-    7  Red Diesel      D    152    3:05    15      0       15         0
-    8  Harbor Song     C     68    5:20    40     40        0         0
-
-    Total cost: 340
-    Length: 27:15 of 30:00
-    Found by: chain 1
-
-    """
-
-  expect run_gig(listed, "--limit 30:00", closer: "Harbor Song") == printed(sheet)
-}
-
-test "after a fast opener, a set dips at once and then builds" {
-  listed = list_of([
-    "Neon Prairie", "Ferris Wheel", "Northbound", "Dime Store Crown", "One More Round",
-    "Paper Boats", "Wildfire", "Slow River",
-  ])
-  sheet = """
-    #  Title             Key  BPM  Length  Cost  = key  + tempo  + energy
-    1  Neon Prairie      A    150    3:45
-    2  Paper Boats       D    108    3:35   355     10      177       168
-    3  Dime Store Crown  D    128    3:15    40      0       40         0
-    4  Northbound        A    138    3:40    20     10       10         0
-    5  Wildfire          F#m  146    3:50     7      0        7         0
-    6  One More Round    A    164    3:15    33      0       33         0
-    7  Ferris Wheel      Bm   120    3:25    10     10        0         0
-
-    Total cost: 465
-    Length: 24:45 of 25:00
-    Found by: chain 1
-
-    Left out for lack of time:
-      Slow River (5:00)
-
-    """
-
-  expect run_gig(listed, "--limit 25:00", opener: "Neon Prairie", closer: "Ferris Wheel")
-    == printed(sheet)
-}
-
-test "the drop into the closer is free in a set of two, but its change of key isn't" {
-  listed = list_of(["Runaway Mile", "Porch Light"])
-  sheet = """
-    #  Title         Key  BPM  Length  Cost  = key  + tempo  + energy
-    1  Runaway Mile  B    160    2:50
-    2  Porch Light   C     88    3:55   250    250        0         0
-
-    Total cost: 250
-    Length: 6:45 of 10:00
-    Found by: chain 1
-
-    """
-
-  expect run_gig(listed, "--limit 10:00", opener: "Runaway Mile", closer: "Porch Light")
-    == printed(sheet)
-}
-
-test "a drop between the pins costs energy, and speeding up into the closer costs tempo" {
-  listed = top_songs(8)
-  sheet = """
-    #  Title            Key  BPM  Length  Cost  = key  + tempo  + energy
-    1  Lights Up        G    124    3:20
-    2  Kitchen Radio    C    116    2:55    49     10        7        32
-    3  Slow River       F     72    5:00   556     10      194       352
-    4  Copper Moon      Am    92    4:10    50     10       40         0
-    5  Paper Boats      D    108    3:35    66     40       26         0
-    6  Red Diesel       E    152    3:05   234     40      194         0
-    7  Last Train Home  E    168    4:45    26      0       26         0
-
-    Total cost: 981
-    Length: 26:50 of 27:00
-    Found by: chain 1
-
-    Left out for lack of time:
-      Northbound (3:40)
-
-    """
-
-  expect run_gig(listed, "--limit 27:00") == printed(sheet)
-}
-
-test "a pin is found whichever way its apostrophes curl, and is printed as it's listed" {
-  listed = """
-    title,key,tempo,length
-    Don’t Look Down,G,124,3:20
-    Tailwind,D,140,3:05
-    Rock 'n' Rust,A,150,3:45
-    """
-
-  sheet = """
-    #  Title            Key  BPM  Length  Cost  = key  + tempo  + energy
-    1  Don’t Look Down  G    124    3:20
-    2  Tailwind         D    140    3:05    36     10       26         0
-    3  Rock 'n' Rust    A    150    3:45    20     10       10         0
-
-    Total cost: 56
-    Length: 10:10 of 15:00
-    Found by: chain 1
-
-    """
-
-  expect run_gig(listed, "--limit 15:00", opener: "don't look down", closer: "Rock ‘n’ Rust")
-    == printed(sheet)
-}
-
-test "double quotes match either way too, but a missing apostrophe makes another title" {
-  listed = """
-    title,key,tempo,length
-    The “Lucky” One,C,100,3:00
-    Dont Go,G,110,3:00
-    Don't Go,D,120,3:00
-    """
-
-  sheet = """
-    #  Title            Key  BPM  Length  Cost  = key  + tempo  + energy
-    1  The “Lucky” One  C    100    3:00
-    2  Dont Go          G    110    3:00    20     10       10         0
-    3  Don't Go         D    120    3:00    20     10       10         0
-
-    Total cost: 40
-    Length: 9:00 of 9:00
-    Found by: chain 1
-
-    """
-
-  expect run_gig(listed, "--limit 9:00", opener: "The \"Lucky\" One", closer: "Don’t Go")
-    == printed(sheet)
-}
-
-test "a song that's listed with both apostrophes isn't played twice" {
-  listed = """
-    title,key,tempo,length
-    Don't Look Down,G,124,3:20
-    Tailwind,D,140,3:05
-    Don’t Look Down,A,150,3:45
-    """
-
-  expect run_gig(listed, "--limit 15:00", opener: "Don't Look Down", closer: "Tailwind")
-    == refused("line 4: an earlier song has the same title")
-}
-
-test "pins that differ only in their apostrophes are the same song" {
-  listed = """
-    title,key,tempo,length
-    Don’t Look Down,G,124,3:20
-    Tailwind,D,140,3:05
-    """
-
-  expect run_gig(listed, "--limit 15:00", opener: "Don't Look Down", closer: "Don’t Look Down")
-    == refused("the opener and the closer are the same song")
 }
 
 test "skipped songs aren't played, and are listed once each in the list's order" {
@@ -368,13 +188,6 @@ test "musts get their time first, and once, however often they're named" {
 
   musts = `--must Wildfire --must "don't look down" --must WILDFIRE --must "Lights Up"`
   expect run_gig(listed, "--limit 23:00 {musts}") == printed(sheet)
-}
-
-test "a must can't be skipped, however its title is typed" {
-  listed =
-    list_of(["Lights Up", "Last Train Home", "Copper Moon", "Paper Boats", "Don’t Look Down"])
-  options = `--limit 30:00 --must "Don’t Look Down" --skip "don't look down"`
-  expect run_gig(listed, options) == refused(`"Don’t Look Down" can't be both played and skipped`)
 }
 
 test "a must that's unknown, or that there's no time for, is refused" {
@@ -737,92 +550,4 @@ test "a song is played only if there's time for its pause too" {
   pins = "the opener (3:20) and the closer (3:05)"
   expect run_gig(listed, "--limit 6:25 --gap 0:01", closer: "Red Diesel")
     == refused("{pins} don't fit in 6:25 with a pause of 0:01 between songs")
-}
-
-fn refused_for_hidden_songs(line: Int) -> CommandResult {
-  refused("line {line}: a quoted cell runs over several lines, and may hide songs")
-}
-
-test "ditto marks don't make a song vanish" {
-  listed = """
-    title,key,tempo,length,notes
-    Lights Up,G,124,3:20,capo 2
-    Paper Boats,D,108,3:35,"
-    Northbound,A,138,3:40,"
-    Red Diesel,E,152,3:05,
-
-    """
-
-  expect run_gig(listed, "--limit 30:00", closer: "Red Diesel") == refused_for_hidden_songs(3)
-}
-
-test "ditto marks don't give a song the next one's tempo and length" {
-  listed = """
-    title,key,notes,tempo,length
-
-    Lights Up,G,capo 2,124,3:20
-    Paper Boats,D,",108,3:35
-    Northbound,A,",138,3:40
-    Red Diesel,E,,152,3:05
-
-    """
-
-  expect run_gig(listed.replace("\n", "\r\n"), "--limit 30:00", closer: "Red Diesel")
-    == refused_for_hidden_songs(4)
-}
-
-test "stray quotes don't join three songs into one title" {
-  listed = """
-    title,key,tempo,length
-    Lights Up,G,124,3:20
-    "Paper Boats,D,108,3:35
-    Northbound,A,138,3:40
-    Wildfire 12",F#m,146,3:50
-    Red Diesel,E,152,3:05
-
-    """
-
-  expect run_gig(listed, "--limit 30:00", closer: "Red Diesel") == refused_for_hidden_songs(3)
-}
-
-test "a real note is refused too, if it has several lines and a row's commas" {
-  listed = """
-    title,key,tempo,length,notes
-    Lights Up,G,124,3:20,"capo 2
-    count in"
-    Paper Boats,D,108,3:35,"capo 2, slow intro
-    D, G, A, Bm"
-    Northbound,A,138,3:40,
-    Red Diesel,E,152,3:05,
-
-    """
-
-  expect run_gig(listed, "--limit 30:00", closer: "Red Diesel") == refused_for_hidden_songs(4)
-}
-
-test "a note may have many commas, or several lines, or be a quoted ditto mark" {
-  listed = """
-    title,key,tempo,length,notes
-    Lights Up,G,124,3:20,"G, C, D, Em, Am, Bm"
-    Paper Boats,D,108,3:35,"capo 2, slow intro
-    D, G, A"
-    Northbound,A,138,3:40,\"\"\"\"
-    Red Diesel,E,152,3:05,
-
-    """
-
-  sheet = """
-    #  Title        Key  BPM  Length  Cost  = key  + tempo  + energy
-    1  Lights Up    G    124    3:20
-    2  Paper Boats  D    108    3:35   164     10       26       128
-    3  Northbound   A    138    3:40   100     10       90         0
-    4  Red Diesel   E    152    3:05    30     10       20         0
-
-    Total cost: 294
-    Length: 13:40 of 30:00
-    Found by: chain 1
-
-    """
-
-  expect run_gig(listed, "--limit 30:00", closer: "Red Diesel") == printed(sheet)
 }
