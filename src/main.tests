@@ -2,6 +2,7 @@
 // the search's options and of exit codes. The command's other tests are in command/, by topic.
 import shlex
 import server/scenarios { CommandResult, run_command, start_command }
+import ./repertoire { list_of }
 
 with scenarios
 
@@ -69,6 +70,26 @@ test "--verbose tells of new best orders and restarts" {
   expect run_tool("{pinned} --limit 20:00 --chains 1 --rounds 4 --patience 2 -v") == CommandResult {
     stdout: best_sheet,
     stderr: "chain 1 found cost 60\nchain 1 restarts from cost 60\n",
+  }
+}
+
+test "the chain that holds the best order is restarted from it, even if no song can move" {
+  listed = list_of(["Lights Up", "Last Train Home", "Northbound"])
+  sheet = """
+    #  Title            Key  BPM  Length  Cost  = key  + tempo  + energy
+    1  Lights Up        G    124    3:20
+    2  Northbound       A    138    3:40    60     40       20         0
+    3  Last Train Home  E    168    4:45   100     10       90         0
+
+    Total cost: 160
+    Length: 11:45 of 15:00
+    Found by: chain 1
+
+    """
+
+  expect run_gig(listed, "--limit 15:00 --verbose --rounds 3 --patience 2") == CommandResult {
+    stdout: sheet,
+    stderr: "chain 1 found cost 160\nchain 1 restarts from cost 160\n",
   }
 }
 

@@ -143,6 +143,39 @@ test "--gap works with --pick" {
   expect run_gig(listed, "--limit 13:45 --gap 0:15 --pick") == printed(sheet)
 }
 
+test "--gap works with --pick, a must and a skip all at once" {
+  listed = list_of([
+    "Lights Up", "Last Train Home", "Slow River", "Paper Boats", "Northbound", "Red Diesel",
+    "Copper Moon", "Kitchen Radio", "Wildfire", "Tailwind",
+  ])
+
+  sheet = """
+    #  Title            Key  BPM  Length  Start  Cost  = key  + tempo  + energy
+    1  Lights Up        G    124    3:20   0:00
+    2  Paper Boats      D    108    3:35   3:50   113     10       26        77
+    3  Northbound       A    138    3:40   7:55   100     10       90         0
+    4  Wildfire         F#m  146    3:50  12:05     7      0        7         0
+    5  Red Diesel       E    152    3:05  16:25    14     10        4         0
+    6  Last Train Home  E    168    4:45  20:00    26      0       26         0
+
+    Total cost: 260
+    Length: 24:45 of 25:00
+    Found by: chain 1
+
+    Left out for lack of time:
+      Slow River (5:00)
+      Copper Moon (4:10)
+      Kitchen Radio (2:55)
+
+    Skipped:
+      Tailwind (3:05)
+
+    """
+
+  options = `--limit 25:00 --pick --gap 0:30 --must "paper boats" --skip Tailwind`
+  expect run_gig(listed, options) == printed(sheet)
+}
+
 test "a gap that isn't m:ss or h:mm:ss is refused by its name" {
   for gap in ["20", "0", "''", "0:5", "0:60", "-0:20", "20s", "9223372036854775807:00"] {
     result = run_gig(five_songs, "--limit 25:00 --gap {gap}")

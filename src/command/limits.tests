@@ -73,6 +73,13 @@ test "pins and musts that only fit without their pauses are refused" {
     == refused("the opener (3:15) and the closer (3:30) don't fit in 6:44")
 }
 
+test "a refusal gives the musts' own length, and then names the pause" {
+  listed = list_of(["Lights Up", "Last Train Home", "Slow River", "Paper Boats"])
+  musts = "the songs that must be played (13:05)"
+  expect run_gig(listed, `--limit 13:44 --gap 0:20 --must "Slow River"`)
+    == refused("{musts} don't fit in 13:44 with a pause of 0:20 between songs")
+}
+
 test "--pick still refuses musts that don't fit" {
   listed = top_songs(6)
   options = `--limit 17:14 --pick --must "Slow River" --must "Copper Moon"`

@@ -82,3 +82,38 @@ test "a must can't be skipped, however its title is typed" {
   options = `--limit 30:00 --must "Don’t Look Down" --skip "don't look down"`
   expect run_gig(listed, options) == refused(`"Don’t Look Down" can't be both played and skipped`)
 }
+
+test "a skip leaves alone the titles that only look like it" {
+  listed = """
+    title,key,tempo,length
+    Lights Up,G,124,3:20
+    Don't Go,D,130,3:00
+    Don´t Go,A,140,3:10
+    Don't  Go,E,150,3:20
+    Last Train Home,E,168,4:45
+    """
+
+  sheet = """
+    #  Title            Key  BPM  Length  Cost  = key  + tempo  + energy
+    1  Lights Up        G    124    3:20
+    2  Don´t Go         A    140    3:10    66     40       26         0
+    3  Don't  Go        E    150    3:20    20     10       10         0
+    4  Last Train Home  E    168    4:45    33      0       33         0
+
+    Total cost: 119
+    Length: 14:35 of 20:00
+    Found by: chain 1
+
+    Skipped:
+      Don't Go (3:00)
+
+    """
+
+  expect run_gig(listed, `--limit 20:00 --skip "don’t go"`) == printed(sheet)
+}
+
+test "part of a title names no song, and is quoted as it was typed" {
+  listed = list_of(["Lights Up", "Last Train Home", "Slow River", "Paper Boats"])
+  expect run_gig(listed, `--limit 30:00 --must "paper boat"`)
+    == refused(`the song "paper boat" isn't in the list`)
+}
