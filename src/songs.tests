@@ -2,7 +2,8 @@ import ./samples
 
 const header = "title,key,tempo,length\n"
 
-fn refusal(text: Str) -> Text {
+// The message that a list is refused with, or "accepted".
+pub fn refusal(text: Str) -> Text {
   _ = parse_list(text) catch e { return "{e}" }
   "accepted"
 }
@@ -85,9 +86,12 @@ test "a missing column is reported on the header's line" {
   expect refusal("\n,,\ntitle,key,length\n") == `line 3: the header must name a column "tempo"`
 }
 
-type Gap = Int where 0 <= it <= 5
+type EmptyRowCount = Int where 0 <= it <= 5
 
-test "every refusal names the line to mend" (above_header: Gap, below_header: Gap) {
+test "every refusal names the line to mend" (
+  above_header: EmptyRowCount,
+  below_header: EmptyRowCount,
+) {
   empty = each("\n", " ,,\r\n")
   to_header = empty.repeat(above_header)
   to_song = "{to_header}{header}\"Two\nLines\",C,120,3:00\n{empty.repeat(below_header)}"

@@ -1,6 +1,6 @@
 // Lists that are typed by hand, where a quote mark isn't always meant as one of CSV's.
 import ./samples
-import ./songs { Song, parse_list }
+import ./songs { Song, parse_list, refusal }
 
 // No two have the same key, tempo or length, so a song that gets another's is noticed.
 fn listed() -> List<Song> {
@@ -28,11 +28,6 @@ fn typed_rows(note_count: Size, notes_at: Size) -> List<List<Text>> {
 
 fn text_of(rows: [List<Text>], line_end: Str = "\n") -> Text {
   rows.map(row => row.join(",")).join(line_end)
-}
-
-fn refusal(text: Str) -> Text {
-  _ = parse_list(text) catch e { return "{e}" }
-  "accepted"
 }
 
 fn expect_whole_or_refused(text: Str) {
