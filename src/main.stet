@@ -12,7 +12,9 @@ import ./lineup {
 import ./order { Order }
 import ./search { ChainCount, Exchange, Plan, Rounds }
 import ./sheet
-import ./songs { Song, are_listed, has_no_repeats, has_title, is_named }
+import ./song_list
+import ./songs { Song }
+import ./titles { are_listed, has_no_repeats, has_title, is_named }
 
 // Orders a set so that each song flows into the next. FILE is CSV with the columns title, key,
 // tempo and length. If the songs don't all fit, those nearer the top are chosen first, unless
@@ -51,7 +53,7 @@ type Failure = bad_input(Text) | unfinished(Text)
 
 fn read_songs(file: cli.File) -> List<Song> {
   text = io.read_text(file.path()) catch e { fail Failure.bad_input("{e}") }
-  songs.parse_list(text) catch e { fail Failure.bad_input("{e}") }
+  song_list.parse_list(text) catch e { fail Failure.bad_input("{e}") }
 }
 
 fn run(options: Options) {

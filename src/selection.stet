@@ -2,16 +2,16 @@
 part of main
 
 fn find_pin(listed: [Song], role: Str, title: Str) -> Song {
-  at = songs.find(listed, title)
+  at = titles.find(listed, title)
     else fail Failure.bad_input("the {role} \"{title}\" isn't in the list")
   listed[at]
 }
 
-fn find_songs(listed: [Song], titles: [Text]) -> List<Song> {
-  claim succeeds == are_listed(titles, listed)
-  claim if succeeds { result == listed.filter(song => is_named(song, titles)) }
+fn find_songs(listed: [Song], wanted: [Text]) -> List<Song> {
+  claim succeeds == are_listed(wanted, listed)
+  claim if succeeds { result == listed.filter(song => is_named(song, wanted)) }
 
-  songs.find_all(listed, titles) catch unknown {
+  titles.find_all(listed, wanted) catch unknown {
     fail Failure.bad_input("the song \"{unknown.title}\" isn't in the list")
   }
 }
@@ -88,8 +88,8 @@ fn assign_roles(listed: [Song], options: Options) -> Roles {
 
   // No other songs could have been meant, so the refusals below are fair.
   proof {
-    songs.title_names_one_song(listed, opener)
-    songs.title_names_one_song(listed, closer)
+    titles.title_names_one_song(listed, opener)
+    titles.title_names_one_song(listed, closer)
   }
 
   if opener == closer {
@@ -171,8 +171,8 @@ fn choose_songs(listed: [Song], options: Options) -> Selection {
 
   // No other songs could have been meant, so the refusal below is fair.
   proof {
-    songs.title_names_one_song(listed, opener)
-    songs.title_names_one_song(listed, closer)
+    titles.title_names_one_song(listed, opener)
+    titles.title_names_one_song(listed, closer)
   }
 
   gap = options.pause()
@@ -199,7 +199,7 @@ fn choose_songs(listed: [Song], options: Options) -> Selection {
 
   spec all = choice.lineup.songs + choice.unplaced + skipped
   prove is_permutation(all, listed)
-  proof songs.part_has_no_repeats(all, listed)
+  proof titles.part_has_no_repeats(all, listed)
   prove choice.lineup.songs[0] == opener
     and choice.lineup.songs[choice.lineup.songs.size - 1] == closer
   prove every song in [opener] + musts + [closer] { choice.lineup.songs.has(song) }

@@ -28,8 +28,8 @@ proof fn conflict_is_refused_fairly(
     every last in listed { not titles_agree(listed, first, last, options) }
   }
 
-  songs.title_names_one_song(listed, opener)
-  songs.title_names_one_song(listed, closer)
+  titles.title_names_one_song(listed, opener)
+  titles.title_names_one_song(listed, closer)
   prove not titles_agree(listed, opener, closer, options)
 }
 
@@ -72,8 +72,8 @@ proof fn each_song_has_one_role(listed: [Song], opener: Song, closer: Song, opti
   claim is_permutation([opener] + musts + [closer] + others + skipped, listed)
 
   // Each pin is listed once, so the filters drop nothing else.
-  songs.listed_once(listed, opener)
-  songs.listed_once(listed, closer)
+  titles.listed_once(listed, opener)
+  titles.listed_once(listed, closer)
   prove not is_named(opener, options.skips) and not is_named(closer, options.skips)
   prove every song in musts { not is_named(song, options.skips) }
   prove every song: Song {
@@ -105,7 +105,7 @@ proof fn order_honors_the_options(order: Order, choice: Choice, listed: [Song], 
     }
 
     lineup.more_songs_take_longer(sure, set, options.pause())
-    songs.part_has_no_repeats(set, listed)
+    titles.part_has_no_repeats(set, listed)
     prove every song in sure { set.has(song) }
     prove are_listed(options.musts, set)
     prove every song in set { listed.has(song) and not is_named(song, options.skips) }

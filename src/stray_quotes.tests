@@ -1,6 +1,7 @@
 // Lists that are typed by hand, where a quote mark isn't always meant as one of CSV's.
 import ./samples
-import ./songs { Song, parse_list, refusal }
+import ./song_list { parse_list, refusal }
+import ./songs { Song }
 
 // No two have the same key, tempo or length, so a song that gets another's is noticed.
 fn listed() -> List<Song> {
