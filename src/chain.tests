@@ -37,7 +37,8 @@ fn lowest_full_cost(lineup: Lineup, take set: List<Song>, from: Int) -> Int? {
 }
 
 test "a chain picks the best of all full sets of a short list" {
-  lineup = open_lineup(each(4..=10), must_count: each(0, 1), seed: each(0..4), pause: each(0, 45))
+  lineup =
+    open_lineup(each(4..=10), must_count: each(0, 1), seed: each(0..4), gap_seconds: each(0, 45))
   best = annealed(lineup, 1).best
   expect is_full_set(best.songs, lineup) and best.cost == lowest_full_cost(lineup, lineup.songs, 0)
 }

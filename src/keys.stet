@@ -36,8 +36,8 @@ spec fn major_tonic(key: MusicalKey) -> Int {
 
 // Whether so many fifths, of seven semitones each, lead up or down from one key to the other.
 spec fn are_fifths_apart(a: MusicalKey, b: MusicalKey, fifths: Int) -> Bool {
-  gap = major_tonic(b) - major_tonic(a)
-  (gap - 7 * fifths).floor_mod(12) == 0 or (gap + 7 * fifths).floor_mod(12) == 0
+  interval = major_tonic(b) - major_tonic(a)
+  (interval - 7 * fifths).floor_mod(12) == 0 or (interval + 7 * fifths).floor_mod(12) == 0
 }
 
 pub fn distance(a: MusicalKey, b: MusicalKey) -> Steps {

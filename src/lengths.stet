@@ -1,4 +1,4 @@
-// The length of a song, a set or a pause, as it's written on a set list.
+// The length of a song, a set or a gap, as it's written on a set list.
 
 pub type Seconds = Int where it >= 1
 pub data Length { seconds: Seconds }
@@ -13,7 +13,8 @@ pub Length is FromText {
   fn read(text: Str) -> Length? { Length { seconds: try Seconds.of(try parse(text)) } }
 }
 
-// The pause between one song and the next. Unlike a length, it may be 0:00.
+// The time between one song and the next, which the user's messages call a pause. Unlike a length,
+// it may be 0:00.
 pub type GapSeconds = Int where it >= 0
 pub data Gap { seconds: GapSeconds }
 

@@ -1,5 +1,5 @@
 // Which songs are sure to be in the set, and which others the search may pick from.
-import ./lengths { Gap, Length, no_gap }
+import ./lengths { Gap, Length }
 import ./songs { Song }
 
 pub type Lineup {
@@ -7,7 +7,7 @@ pub type Lineup {
   // The search picks among these. Shorter ones are first.
   pub readonly candidates: List<Song> = [],
   pub readonly limit: Length,
-  pub readonly gap: Gap,  // The pauses count against the limit.
+  pub readonly gap: Gap,  // The gaps count against the limit.
 }
   claim @songs.size >= 2
   claim running_time(@songs, @gap) <= @limit.seconds
@@ -32,12 +32,12 @@ pub spec fn is_full(set: [Song], songs: [Song], limit: Length, gap: Gap) -> Bool
   }
 }
 
-// Each song that joins a set brings one more pause with it.
+// Each song that joins a set brings one more gap with it.
 pub spec fn slot(song: Song, gap: Gap) -> Int { song.length.seconds + gap.seconds }
 
 pub spec fn time_needed(songs: [Song], gap: Gap) -> Int { songs.sum(song => slot(song, gap)) }
 
-// From the start of the first song to the end of the last, which has no pause after it.
+// From the start of the first song to the end of the last, which has no gap after it.
 pub spec fn running_time(set: [Song], gap: Gap) -> Int { time_needed(set, gap) - gap.seconds }
 
 // The songs that get a place in this much time, when each has its turn from the top of the list.
@@ -73,27 +73,21 @@ pub fn Choice.left_out(self, set: [Song]) -> List<Song> {
   @unplaced.filter(song => not played.has(song))
 }
 
-// How many seconds one more song could last, after its pause. It's negative if even that won't fit.
+// How many seconds one more song could last, after its gap. It's negative if even that won't fit.
 pub fn Lineup.room_in(self, set: [Song]) -> Int {
   claim result == @limit.seconds - running_time(set, @gap) - @gap.seconds
 
-  // The set's own pauses fit the limit, but adding the new one to them could overflow.
-  pauses = (set.size - 1) * @gap.seconds
-  @limit.seconds - set.sum(song => song.length.seconds) - pauses - @gap.seconds
+  // The set's own gaps fit the limit, but adding the new one to them could overflow.
+  gaps = (set.size - 1) * @gap.seconds
+  @limit.seconds - set.sum(song => song.length.seconds) - gaps - @gap.seconds
 }
 
 // What runs over the limit: the pins alone, or the pins and the musts, which take so many seconds
-// without their pauses.
+// without their gaps.
 pub type TooLong = pins | musts(seconds: i128)
 
 // A lineup of just the songs that have to be played.
-pub fn Lineup.new(
-  opener: Song,
-  closer: Song,
-  musts: [Song],
-  limit: Length,
-  gap: Gap = no_gap,
-) -> Lineup {
+pub fn Lineup.new(opener: Song, closer: Song, musts: [Song], limit: Length, gap: Gap) -> Lineup {
   claim fails == (time_needed(musts, gap) > time_between(opener, closer, limit, gap))
   claim if succeeds {
     result.limit == limit and result.gap == gap and result.songs == [opener] + musts + [closer]

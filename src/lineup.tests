@@ -1,3 +1,4 @@
+import ./lengths { no_gap }
 import ./samples { song, titles }
 
 // Chooses among songs of 200, 300 and 100 seconds, between pins that take 360.
@@ -42,16 +43,16 @@ test "huge lengths don't overflow" {
   most = Int.max_value()
   huge = song("huge", seconds: most)
   limit = Length { seconds: most }
-  expect Lineup.new(huge, huge, [], limit) fails TooLong.pins
+  expect Lineup.new(huge, huge, [], limit, no_gap) fails TooLong.pins
   expect choose_within(limit, [huge, huge]) fails TooLong.musts(18_446_744_073_709_551_974)
 
-  pins = Lineup.new(song("open"), song("close"), [], limit)
+  pins = Lineup.new(song("open"), song("close"), [], limit, no_gap)
   expect pins.filled_from_top([huge]).unplaced == [huge]
 }
 
 test "the candidates are the songs that fit beside the pins, from the shortest, however listed" {
   others = [song("b", seconds: 200), song("c", seconds: 201), song("a", seconds: 200), song("d")]
-  pins = Lineup.new(song("open"), song("close"), [], Length { seconds: 560 })
+  pins = Lineup.new(song("open"), song("close"), [], Length { seconds: 560 }, no_gap)
   expect titles(pins.open_to(others).lineup.candidates) == "d a b"
   expect titles(pins.open_to(others.reversed()).lineup.candidates) == "d a b"
   expect titles(pins.open_to(others).left_out([pins.songs[0], others[2], pins.songs[1]])) == "b c d"

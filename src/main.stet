@@ -46,7 +46,8 @@ Options is cli.Cli {
   verbose as "-v --verbose"
 }
 
-fn Options.pause(self) -> Gap { @gap else no_gap }
+// Without --gap the songs follow each other at once, as they do with --gap 0:00.
+fn Options.gap_or_zero(self) -> Gap { @gap else no_gap }
 
 // Each case holds the message for the user.
 type Failure = bad_input(Text) | unfinished(Text)

@@ -47,7 +47,7 @@ pub fn Order.starts(self) -> List<Int> {
   starts
 }
 
-// How long the set lasts, with its pauses.
+// How long the set lasts, with its gaps.
 pub fn Order.seconds(self) -> Int {
   spec closer_at = @songs.size - 1
   claim result == @starts()[closer_at] + @songs[closer_at].length.seconds

@@ -47,7 +47,7 @@ test "shuffles and random moves each reach every order between the pins, and no 
 }
 
 test "a shuffle of an open lineup is a full set, of any size, and every candidate gets a turn" {
-  lineup = open_lineup(12, must_count: each(0, 2), seed: each(0..3), pause: each(0, 45))
+  lineup = open_lineup(12, must_count: each(0, 2), seed: each(0..3), gap_seconds: each(0, 45))
   var rng = random.new(1), sizes = Set<Int>(), played = Set<Song>()
   for _ in 0..100 {
     order = Order.shuffled(lineup, edit rng)

@@ -18,10 +18,10 @@ pub fn song(title: Str, key: Str = "C", tempo: Tempo = 120, seconds: Seconds = 1
 pub fn titles(songs: [Song]) -> Text { songs.map(each_song => each_song.title).join(" ") }
 
 // A lineup of all these songs, whose first and last are the pins.
-pub fn lineup_of(songs: [Song], pause: GapSeconds = 0) -> Frozen<Lineup> {
+pub fn lineup_of(songs: [Song], gap_seconds: GapSeconds = 0) -> Frozen<Lineup> {
   closer_at = songs.size - 1
-  limit = Length { seconds: seconds_of(songs) + closer_at * pause }
-  gap = Gap { seconds: pause }
+  limit = Length { seconds: seconds_of(songs) + closer_at * gap_seconds }
+  gap = Gap { seconds: gap_seconds }
   whole = Lineup.new(songs[0], songs[closer_at], songs[1..closer_at], limit, gap) catch _ {
     panic("the limit has room for every song")
   }
@@ -44,7 +44,7 @@ pub fn open_lineup(
   song_count: Size,
   must_count: Size = 0,
   seed: Int = 0,
-  pause: GapSeconds = 0,
+  gap_seconds: GapSeconds = 0,
 ) -> Frozen<Lineup> {
   var rng = random.new(seed)
   songs = random_lineup(song_count, seed).songs.map(listed => {
@@ -52,9 +52,9 @@ pub fn open_lineup(
   })
 
   others = songs[2 + must_count..]
-  pauses = (1 + must_count) * pause
-  limit = Length { seconds: seconds_of(songs) + pauses - seconds_of(others) / 60 * 30 }
-  gap = Gap { seconds: pause }
+  gaps = (1 + must_count) * gap_seconds
+  limit = Length { seconds: seconds_of(songs) + gaps - seconds_of(others) / 60 * 30 }
+  gap = Gap { seconds: gap_seconds }
   required = Lineup.new(songs[0], songs[1], songs[2..2 + must_count], limit, gap) catch _ {
     panic("the limit has room for the musts")
   }

@@ -46,8 +46,8 @@ spec fn titles_agree(listed: [Song], opener: Song, closer: Song, options: Option
 // Whether the limit also has room for the pins and the musts.
 spec fn can_honor(listed: [Song], opener: Song, closer: Song, options: Options) -> Bool {
   titles_agree(listed, opener, closer, options)
-    and time_needed(musts_of(listed, opener, closer, options), options.pause())
-      <= time_between(opener, closer, options.limit, options.pause())
+    and time_needed(musts_of(listed, opener, closer, options), options.gap_or_zero())
+      <= time_between(opener, closer, options.limit, options.gap_or_zero())
 }
 
 // Each listed song has one of these roles. The lists keep the order of the leader's.
@@ -134,21 +134,20 @@ fn choose_songs(listed: [Song], options: Options) -> Selection {
   claim if succeeds {
     set = result.choice.lineup.songs
     candidates = result.choice.lineup.candidates
-    pause = options.pause()
+    gap = options.gap_or_zero()
     opener = set[0]
     closer = set[set.size - 1]
     musts = musts_of(listed, opener, closer, options)
     others = others_of(listed, opener, closer, options)
-    spare = time_between(opener, closer, options.limit, pause) - time_needed(musts, pause)
+    spare = time_between(opener, closer, options.limit, gap) - time_needed(musts, gap)
     can_honor(listed, opener, closer, options)
       and result.choice.lineup.limit == options.limit
-      and result.choice.lineup.gap == pause
+      and result.choice.lineup.gap == gap
       and if options.pick {
         set == [opener] + musts + [closer]
-          and is_permutation(candidates, others.filter(song => slot(song, pause) <= spare))
+          and is_permutation(candidates, others.filter(song => slot(song, gap) <= spare))
       } else {
-        set == [opener] + musts + preferred(others, spare, pause) + [closer]
-          and candidates.is_empty()
+        set == [opener] + musts + preferred(others, spare, gap) + [closer] and candidates.is_empty()
       }
   }
 
@@ -175,7 +174,7 @@ fn choose_songs(listed: [Song], options: Options) -> Selection {
     titles.title_names_one_song(listed, closer)
   }
 
-  gap = options.pause()
+  gap = options.gap_or_zero()
   required = Lineup.new(opener, closer, musts, options.limit, gap) catch too_long {
     prove not can_honor(listed, opener, closer, options)
     culprits = match too_long {
@@ -183,8 +182,8 @@ fn choose_songs(listed: [Song], options: Options) -> Selection {
       :musts(seconds) => "the songs that must be played ({lengths.format(seconds)})"
     }
 
-    pauses: Text = if gap == no_gap { "" } else { " with a pause of {gap} between songs" }
-    fail Failure.bad_input("{culprits} don't fit in {options.limit}{pauses}")
+    with_gap: Text = if gap == no_gap { "" } else { " with a pause of {gap} between songs" }
+    fail Failure.bad_input("{culprits} don't fit in {options.limit}{with_gap}")
   }
 
   choice = if options.pick { required.open_to(others) } else { required.filled_from_top(others) }
@@ -214,13 +213,13 @@ spec fn honors(set: [Song], listed: [Song], options: Options) -> Bool {
     and has_title(set[set.size - 1], options.closer)
     and are_listed(options.musts, set)
     and has_no_repeats(set)
-    and running_time(set, options.pause()) <= options.limit.seconds
+    and running_time(set, options.gap_or_zero()) <= options.limit.seconds
     and (every song in set { listed.has(song) and not is_named(song, options.skips) })
     and is_full(
       set,
       listed.filter(song => not is_named(song, options.skips)),
       options.limit,
-      options.pause(),
+      options.gap_or_zero(),
     )
 }
 

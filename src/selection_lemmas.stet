@@ -93,7 +93,7 @@ proof fn order_honors_the_options(order: Order, choice: Choice, listed: [Song], 
   require has_no_repeats(listed), is_permutation(sure + choice.unplaced + skipped, listed)
   require has_title(sure[0], options.opener), has_title(sure[sure.size - 1], options.closer)
   require are_listed(options.musts, sure), choice.lineup.limit == options.limit
-  require choice.lineup.gap == options.pause(), choice.offers_all_that_fit()
+  require choice.lineup.gap == options.gap_or_zero(), choice.offers_all_that_fit()
 
   claim if order.lineup == choice.lineup { honors(order.songs, listed, options) }
 
@@ -104,12 +104,12 @@ proof fn order_honors_the_options(order: Order, choice: Choice, listed: [Song], 
       set.count_of(song) + skipped.count_of(song) <= listed.count_of(song)
     }
 
-    lineup.more_songs_take_longer(sure, set, options.pause())
+    lineup.more_songs_take_longer(sure, set, options.gap_or_zero())
     titles.part_has_no_repeats(set, listed)
     prove every song in sure { set.has(song) }
     prove are_listed(options.musts, set)
     prove every song in set { listed.has(song) and not is_named(song, options.skips) }
-    prove is_full(set, choice.unplaced, options.limit, options.pause())
+    prove is_full(set, choice.unplaced, options.limit, options.gap_or_zero())
     prove every song in listed {
       is_named(song, options.skips) or sure.has(song) or choice.unplaced.has(song)
     }

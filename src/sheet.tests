@@ -2,9 +2,9 @@ import random
 import ./order { Order }
 import ./samples { lineup_of, song }
 
-fn found_by_chain_2(set: [Song], pause: lengths.GapSeconds = 0) -> Report {
+fn found_by_chain_2(set: [Song], gap_seconds: lengths.GapSeconds = 0) -> Report {
   var rng = random.new(0)
-  Report { chain: 2, order: Order.shuffled(lineup_of(set, pause), edit rng) }
+  Report { chain: 2, order: Order.shuffled(lineup_of(set, gap_seconds), edit rng) }
 }
 
 test "the sheet has the order, each transition's cost and the chain" {

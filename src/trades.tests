@@ -56,7 +56,7 @@ fn count_full_sets(lineup: Lineup, set: [Song], from: Int) -> Int {
 }
 
 test "trades reach every full set, and no other" {
-  lineup = open_lineup(9, must_count: each(0, 2), seed: each(0..4), pause: each(0, 45))
+  lineup = open_lineup(9, must_count: each(0, 2), seed: each(0..4), gap_seconds: each(0, 45))
   var rng = random.new(1), reached = Set<Text>()
   var set = lineup.filled_from_top(lineup.candidates).lineup.songs
   for _ in 0..2000 {

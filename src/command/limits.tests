@@ -62,11 +62,11 @@ test "pauses count against the limit, which they may fill exactly" {
 }
 
 test "pins and musts that only fit without their pauses are refused" {
-  pauses = "with a pause of 0:20 between songs"
+  with_gap = "with a pause of 0:20 between songs"
   expect run_tool("{pinned} --limit 7:04 --gap 0:20")
-    == refused("the opener (3:15) and the closer (3:30) don't fit in 7:04 {pauses}")
+    == refused("the opener (3:15) and the closer (3:30) don't fit in 7:04 {with_gap}")
   expect run_tool("{pinned} --limit 19:24 --gap 0:20 --must Epic")
-    == refused("the songs that must be played (18:45) don't fit in 19:24 {pauses}")
+    == refused("the songs that must be played (18:45) don't fit in 19:24 {with_gap}")
   expect run_tool("{pinned} --limit 19:25 --gap 0:20 --must Epic --rounds 1").stdout
     .contains("\nLength: 19:25 of 19:25\n")
   expect run_tool("{pinned} --limit 6:44 --gap 0:00")
