@@ -1,5 +1,5 @@
 // Which songs are sure to be in the set, and which others the search may pick from.
-import ./lengths { Gap, Length }
+import ./lengths { Gap, Length, no_gap }
 import ./songs { Song }
 
 pub type Lineup {
@@ -73,13 +73,18 @@ pub fn Choice.left_out(self, set: [Song]) -> List<Song> {
   @unplaced.filter(song => not played.has(song))
 }
 
+// How long these songs last, with a gap between each two. Huge ones don't overflow it.
+pub fn total_seconds(set: [Song], gap: Gap) -> i128 {
+  claim result == running_time(set, gap)
+
+  set.sum(song => i128(song.length.seconds)) + i128(set.size - 1) * gap.seconds
+}
+
 // How many seconds one more song could last, after its gap. It's negative if even that won't fit.
 pub fn Lineup.room_in(self, set: [Song]) -> Int {
   claim result == @limit.seconds - running_time(set, @gap) - @gap.seconds
 
-  // The set's own gaps fit the limit, but adding the new one to them could overflow.
-  gaps = (set.size - 1) * @gap.seconds
-  @limit.seconds - set.sum(song => song.length.seconds) - gaps - @gap.seconds
+  Int(@limit.seconds - total_seconds(set, @gap) - @gap.seconds)
 }
 
 // What runs over the limit: the pins alone, or the pins and the musts, which take so many seconds
@@ -93,13 +98,9 @@ pub fn Lineup.new(opener: Song, closer: Song, musts: [Song], limit: Length, gap:
     result.limit == limit and result.gap == gap and result.songs == [opener] + musts + [closer]
   }
 
-  if i128(opener.length.seconds) + gap.seconds + closer.length.seconds > limit.seconds {
-    fail TooLong.pins
-  }
-
+  if total_seconds([opener, closer], gap) > limit.seconds { fail TooLong.pins }
   songs: List<Song> = [opener] + musts + [closer]
-  seconds = songs.sum(song => i128(song.length.seconds))
-  if seconds + i128(songs.size - 1) * gap.seconds > limit.seconds { fail TooLong.musts(seconds) }
+  if total_seconds(songs, gap) > limit.seconds { fail TooLong.musts(total_seconds(songs, no_gap)) }
   Lineup { songs, limit, gap }
 }
 

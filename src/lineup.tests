@@ -1,4 +1,3 @@
-import ./lengths { no_gap }
 import ./samples { song, titles }
 
 // Chooses among songs of 200, 300 and 100 seconds, between pins that take 360.

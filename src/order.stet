@@ -2,7 +2,7 @@
 // on Order cover every order that a chain holds or reports, and the one that's kept.
 import random { Rng }
 import ./costs
-import ./lineup { Lineup, is_full, reordering_keeps_full, running_time }
+import ./lineup { Lineup, is_full, reordering_keeps_full, running_time, total_seconds }
 import ./songs { Song }
 import ./trades
 
@@ -55,7 +55,7 @@ pub fn Order.seconds(self) -> Int {
   // The band is never still playing when its time is up.
   claim result <= @lineup.limit.seconds
 
-  @songs.sum(song => song.length.seconds) + (@songs.size - 1) * @lineup.gap.seconds
+  Int(total_seconds(@songs, @lineup.gap))
 }
 
 // Draws a candidate, and returns none if it's already in the set, or if there aren't any.
