@@ -1,5 +1,4 @@
 import random
-import ./order { Order }
 import ./samples { lineup_of, song }
 
 fn found_by_chain_2(set: [Song], gap_seconds: lengths.GapSeconds = 0) -> Report {
@@ -10,7 +9,7 @@ fn found_by_chain_2(set: [Song], gap_seconds: lengths.GapSeconds = 0) -> Report 
 test "the sheet has the order, each transition's cost and the chain" {
   best =
     found_by_chain_2([song("Déjà Vu", "C", 120), song("Two", "Bm", 105), song("End", "D", 125)])
-  expect render(best, [song("Epic", seconds: 4000)], [song("Stale")]) == """
+  expect render(best, [song("Epic", seconds: 4000)], [song("Stale")], shows_starts: false) == """
     #  Title    Key  BPM  Length  Cost  = key  + tempo  + energy
     1  Déjà Vu  C    120    3:00
     2  Two      Bm   105    3:00   243     40       23       180
@@ -52,16 +51,17 @@ test "starts have hours from 1:00:00 up, and the set's length has the pauses" {
 
 test "a title can't send escapes to the terminal" {
   best = found_by_chain_2([song("a\u{1b}[2J"), song("b")])
-  sheet = render(best, [song("c\u{1b}[2J")], [song("d\u{1b}[2J")])
+  sheet = render(best, [song("c\u{1b}[2J")], [song("d\u{1b}[2J")], shows_starts: false)
   expect not sheet.contains("\u{1b}")
 }
 
 test "a title reads the same whether it's played, left out or skipped" {
   // Text that's copied from a right-to-left document often has one of these invisible marks.
   marked = song("{each("\u{200e}", "\u{200f}", "\u{61c}")}שלום")
-  expect render(found_by_chain_2([marked, song("b")]), [], []).contains("\n1  שלום  ")
+  expect render(found_by_chain_2([marked, song("b")]), [], [], shows_starts: false)
+    .contains("\n1  שלום  ")
 
   best = found_by_chain_2([song("a"), song("b")])
-  expect render(best, [marked], []).ends_with("\n  שלום (3:00)\n")
-  expect render(best, [], [marked]).ends_with("\n  שלום (3:00)\n")
+  expect render(best, [marked], [], shows_starts: false).ends_with("\n  שלום (3:00)\n")
+  expect render(best, [], [marked], shows_starts: false).ends_with("\n  שלום (3:00)\n")
 }
