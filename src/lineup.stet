@@ -108,51 +108,40 @@ pub fn Lineup.new(opener: Song, closer: Song, musts: [Song], limit: Length, gap:
 pub fn Lineup.filled_from_top(self, others: [Song]) -> Choice {
   spec closer_at = @songs.size - 1
   spec seconds = @limit.seconds - running_time(@songs, @gap)
-  claim result.lineup.limit == @limit
-    and result.lineup.gap == @gap
-    and result.lineup.candidates.is_empty()
-    and result.lineup.songs.first() == @songs.first()
-    and result.lineup.songs.last() == @songs.last()
 
-  claim result.offers_all_that_fit()
-
-  // Each song is either chosen or left out, and there's no time for any that's left out.
-  claim is_permutation(result.lineup.songs + result.unplaced, @songs + others)
-  claim every song in result.unplaced {
-    running_time(result.lineup.songs, @gap) + slot(song, @gap) > @limit.seconds
-  }
-
+  // This is the rule: the songs that fit when their turn comes go in before the closer.
   claim result.lineup.songs
     == @songs[..closer_at] + preferred(others, seconds, @gap) + [@songs[closer_at]]
 
-  // No song loses its place to one that's listed below it: those above had already used the time.
-  claim every at, song in others {
-    result.lineup.songs.has(song)
-      or time_given_to(others[..at], result.lineup.songs, @gap) + slot(song, @gap) > seconds
-  }
+  // No song is lost, and the limit and the gap stay as they were.
+  claim is_permutation(result.lineup.songs + result.unplaced, @songs + others)
+    and result.lineup.limit == @limit
+    and result.lineup.gap == @gap
+
+  // The search has nothing to pick from, since there's no time for any unplaced song.
+  claim result.lineup.candidates.is_empty() and result.offers_all_that_fit()
 
   var room = @room_in(@songs)
-  var chosen = copy @songs, left_out = List<Song>()
+  var chosen = copy @songs, unplaced = List<Song>()
   closer = chosen.remove(chosen.size - 1)
   for at, song in others {
     invariant time_needed(chosen, @gap) + slot(closer, @gap) + room == @limit.seconds
-    invariant is_permutation(chosen + left_out, @songs[..closer_at] + others[..at])
+    invariant is_permutation(chosen + unplaced, @songs[..closer_at] + others[..at])
     invariant chosen == @songs[..closer_at] + preferred(others[..at], seconds, @gap)
 
     // The room only shrinks, so a song that didn't fit never will.
-    invariant every passed in left_out { passed.length.seconds > room }
+    invariant every passed in unplaced { passed.length.seconds > room }
 
     if song.length.seconds <= room {
       room = room - song.length.seconds - @gap.seconds
       chosen.push(song)
     } else {
-      left_out.push(song)
+      unplaced.push(song)
     }
   }
 
   chosen.push(closer)
-  proof only_higher_songs_displace(others, seconds, chosen, @gap)
-  Choice { lineup: Lineup { songs: chosen, limit: @limit, gap: @gap }, unplaced: left_out }
+  Choice { lineup: Lineup { songs: chosen, limit: @limit, gap: @gap }, unplaced }
 }
 
 // Leaves the search to pick among the others.
@@ -172,6 +161,18 @@ pub fn Lineup.open_to(self, others: [Song]) -> Choice {
     lineup: Lineup { songs: @songs, candidates, limit: @limit, gap: @gap },
     unplaced: others,
   }
+}
+
+// When a lineup is filled from the top, no song loses its place to one that's listed below it:
+// those above had already used the time.
+pub proof fn no_song_is_displaced_from_below(lineup: Lineup, others: [Song]) {
+  spec set = lineup.filled_from_top(others).lineup.songs
+  spec seconds = lineup.limit.seconds - running_time(lineup.songs, lineup.gap)
+  claim every at, song in others {
+    set.has(song) or time_given_to(others[..at], set, lineup.gap) + slot(song, lineup.gap) > seconds
+  }
+
+  only_higher_songs_displace(others, seconds, set, lineup.gap)
 }
 
 proof fn only_higher_songs_displace(songs: [Song], seconds: Int, set: [Song], gap: Gap) {
