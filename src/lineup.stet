@@ -2,6 +2,7 @@
 import ./lengths { Gap, Length, no_gap }
 import ./songs { Song }
 
+// All that the search is given.
 pub type Lineup {
   pub readonly songs: List<Song>,  // Every set has these, with the first and the last in place.
   // The search picks among these. Shorter ones are first.
@@ -56,17 +57,18 @@ spec fn time_given_to(songs: [Song], set: [Song], gap: Gap) -> Int {
   songs.sum(song => if set.has(song) { slot(song, gap) } else { 0 })
 }
 
-// `unplaced` has the songs that aren't sure of a place, in the list's order.
-pub data Choice { lineup: Lineup, unplaced: List<Song> }
+// A lineup, and the songs that aren't sure of a place in it, in the list's order. Those include its
+// candidates, so which of them are left out is only known once the search has found a set.
+pub data Placement { lineup: Lineup, unplaced: List<Song> }
 
 // Whether the candidates are just those unplaced songs that there's time for.
-pub spec fn Choice.offers_all_that_fit(self) -> Bool {
+pub spec fn Placement.offers_all_that_fit(self) -> Bool {
   spare = @lineup.limit.seconds - running_time(@lineup.songs, @lineup.gap)
   is_permutation(@lineup.candidates, @unplaced.filter(song => slot(song, @lineup.gap) <= spare))
 }
 
 // The songs that are left out if this set is played.
-pub fn Choice.left_out(self, set: [Song]) -> List<Song> {
+pub fn Placement.left_out(self, set: [Song]) -> List<Song> {
   claim result == @unplaced.filter(song => not set.has(song))
 
   played = Set.of(set)
@@ -105,7 +107,7 @@ pub fn Lineup.new(opener: Song, closer: Song, musts: [Song], limit: Length, gap:
 }
 
 // Adds each of the others that still fits, from the top.
-pub fn Lineup.filled_from_top(self, others: [Song]) -> Choice {
+pub fn Lineup.filled_from_top(self, others: [Song]) -> Placement {
   spec closer_at = @songs.size - 1
   spec seconds = @limit.seconds - running_time(@songs, @gap)
 
@@ -141,11 +143,11 @@ pub fn Lineup.filled_from_top(self, others: [Song]) -> Choice {
   }
 
   chosen.push(closer)
-  Choice { lineup: Lineup { songs: chosen, limit: @limit, gap: @gap }, unplaced }
+  Placement { lineup: Lineup { songs: chosen, limit: @limit, gap: @gap }, unplaced }
 }
 
 // Leaves the search to pick among the others.
-pub fn Lineup.open_to(self, others: [Song]) -> Choice {
+pub fn Lineup.open_to(self, others: [Song]) -> Placement {
   claim result.lineup.songs == @songs
     and result.lineup.limit == @limit
     and result.lineup.gap == @gap
@@ -157,7 +159,7 @@ pub fn Lineup.open_to(self, others: [Song]) -> Choice {
 
   // Titles break the ties, so that nothing depends on a song's place in the list.
   candidates.sort_by(song => (song.length.seconds, song.title[..]))
-  Choice {
+  Placement {
     lineup: Lineup { songs: @songs, candidates, limit: @limit, gap: @gap },
     unplaced: others,
   }

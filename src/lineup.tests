@@ -1,24 +1,24 @@
 import ./samples { song, titles }
 
 // Chooses among songs of 200, 300 and 100 seconds, between pins that take 360.
-fn choose_within(limit: Length, musts: [Song] = [], gap: Gap = no_gap) -> Choice {
+fn choose_within(limit: Length, musts: [Song] = [], gap: Gap = no_gap) -> Placement {
   others = [song("a", seconds: 200), song("b", seconds: 300), song("c", seconds: 100)]
   Lineup.new(song("open"), song("close"), musts, limit, gap).filled_from_top(others)
 }
 
 test "songs that fill the limit exactly are all chosen" {
-  choice = choose_within(Length { seconds: 960 })
-  expect titles(choice.lineup.songs) == "open a b c close" and choice.unplaced.is_empty()
+  placement = choose_within(Length { seconds: 960 })
+  expect titles(placement.lineup.songs) == "open a b c close" and placement.unplaced.is_empty()
 }
 
 test "one second less drops the song that's listed last" {
-  choice = choose_within(Length { seconds: 959 })
-  expect titles(choice.lineup.songs) == "open a b close" and titles(choice.unplaced) == "c"
+  placement = choose_within(Length { seconds: 959 })
+  expect titles(placement.lineup.songs) == "open a b close" and titles(placement.unplaced) == "c"
 }
 
 test "a short song still gets in after a long one didn't fit" {
-  choice = choose_within(Length { seconds: 660 })
-  expect titles(choice.lineup.songs) == "open a c close" and titles(choice.unplaced) == "b"
+  placement = choose_within(Length { seconds: 660 })
+  expect titles(placement.lineup.songs) == "open a c close" and titles(placement.unplaced) == "b"
 }
 
 test "the pins alone have to fit" {
@@ -27,8 +27,9 @@ test "the pins alone have to fit" {
 }
 
 test "musts get their time before the top of the list does" {
-  choice = choose_within(Length { seconds: 660 }, [song("must", seconds: 101)])
-  expect titles(choice.lineup.songs) == "open must c close" and titles(choice.unplaced) == "a b"
+  placement = choose_within(Length { seconds: 660 }, [song("must", seconds: 101)])
+  expect titles(placement.lineup.songs) == "open must c close"
+    and titles(placement.unplaced) == "a b"
 }
 
 test "musts may fill the limit exactly, and are only blamed if the pins fit" {
@@ -68,8 +69,8 @@ test "there's a pause between each two songs, and none after the closer" {
 
 test "musts need time for their pauses too" {
   musts = [song("x", seconds: 10), song("y", seconds: 30)]
-  choice = choose_within(Length { seconds: 430 }, musts, ten)
-  expect titles(choice.lineup.songs) == "open x y close"
+  placement = choose_within(Length { seconds: 430 }, musts, ten)
+  expect titles(placement.lineup.songs) == "open x y close"
   expect choose_within(Length { seconds: each(370, 429) }, musts, ten) fails TooLong.musts(400)
 }
 

@@ -7,7 +7,7 @@ import system
 import ./keeper { Patience }
 import ./lengths { Gap, Length, no_gap }
 import ./lineup {
-  Choice, Lineup, is_full, preferred, running_time, slot, time_between, time_needed,
+  Lineup, Placement, is_full, preferred, running_time, slot, time_between, time_needed,
 }
 import ./order { Order }
 import ./search { ChainCount, Exchange, Plan, Rounds }
@@ -62,13 +62,13 @@ fn run(options: Options) {
   claim before choose_songs(listed, given) { read_songs returned listed and given == options }
   claim before sheet.render(best, left_out, skipped, shows_starts) {
     last choose_songs returned selection
-      and best.order.lineup == selection.choice.lineup
-      and left_out == selection.choice.left_out(best.order.songs)
+      and best.order.lineup == selection.placement.lineup
+      and left_out == selection.placement.left_out(best.order.songs)
       and skipped == selection.skipped
       and shows_starts == (options.gap is not none)
   }
 
-  Selection { choice, skipped } = choose_songs(read_songs(options.file), options)
+  Selection { placement, skipped } = choose_songs(read_songs(options.file), options)
   plan = Plan {
     chains: options.chains,
     rounds: options.rounds,
@@ -76,13 +76,13 @@ fn run(options: Options) {
     seed: options.seed else Random.below(Int.max_value()),
   }
 
-  best = search.find_best(Frozen.of(choice.lineup), plan, exchange => {
+  best = search.find_best(Frozen.of(placement.lineup), plan, exchange => {
     if options.verbose { log_progress(exchange) }
   }) catch _ {
     fail Failure.unfinished("the search was interrupted")
   }
 
-  left_out = choice.left_out(best.order.songs)
+  left_out = placement.left_out(best.order.songs)
   shows_starts = options.gap is not none
   io.with_stdout(add => add(sheet.render(best, left_out, skipped, shows_starts))) catch e {
     fail Failure.unfinished("the output is incomplete: {e.text()}")

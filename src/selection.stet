@@ -1,4 +1,11 @@
 // What the options ask of the listed songs: which are played, skipped or left to the search.
+//
+// The songs get from the list to the search in two steps.
+// 1. `assign_roles` goes by their titles alone, and sorts them into `Roles`.
+// 2. `choose_songs` goes by the time as well. Its `Lineup` is all that the search sees: the songs
+//    that are sure to be played, and any candidates. A `Placement` adds the songs that aren't sure
+//    of a place, and a `Selection` adds the skipped ones, so that the sheet can account for every
+//    song.
 part of main
 
 fn find_pin(listed: [Song], role: Str, title: Str) -> Song {
@@ -117,7 +124,8 @@ fn assign_roles(listed: [Song], options: Options) -> Roles {
   Roles { opener, closer, musts, others, skipped }
 }
 
-data Selection { choice: Choice, skipped: List<Song> }
+// What becomes of each listed song before the search.
+data Selection { placement: Placement, skipped: List<Song> }
 
 fn choose_songs(listed: [Song], options: Options) -> Selection {
   proved require has_no_repeats(listed)
@@ -132,8 +140,8 @@ fn choose_songs(listed: [Song], options: Options) -> Selection {
   // The set has the leader's pins, musts, limit and gap, and the rest is chosen from the top of the
   // list. With --pick, the search may choose any of the rest that fit.
   claim if succeeds {
-    set = result.choice.lineup.songs
-    candidates = result.choice.lineup.candidates
+    set = result.placement.lineup.songs
+    candidates = result.placement.lineup.candidates
     gap = options.gap_or_zero()
     opener = set[0]
     closer = set[set.size - 1]
@@ -141,8 +149,8 @@ fn choose_songs(listed: [Song], options: Options) -> Selection {
     others = others_of(listed, opener, closer, options)
     spare = time_between(opener, closer, options.limit, gap) - time_needed(musts, gap)
     can_honor(listed, opener, closer, options)
-      and result.choice.lineup.limit == options.limit
-      and result.choice.lineup.gap == gap
+      and result.placement.lineup.limit == options.limit
+      and result.placement.lineup.gap == gap
       and if options.pick {
         set == [opener] + musts + [closer]
           and is_permutation(candidates, others.filter(song => slot(song, gap) <= spare))
@@ -157,13 +165,14 @@ fn choose_songs(listed: [Song], options: Options) -> Selection {
 
   // Each listed song is played, left out or skipped, and no title is played twice.
   claim if succeeds {
-    all = result.choice.lineup.songs + result.choice.unplaced + result.skipped
+    all = result.placement.lineup.songs + result.placement.unplaced + result.skipped
     is_permutation(all, listed) and has_no_repeats(all)
   }
 
   // The search is offered every other song that fits, and can't drop a must.
   claim if succeeds {
-    result.choice.offers_all_that_fit() and are_listed(options.musts, result.choice.lineup.songs)
+    result.placement.offers_all_that_fit()
+      and are_listed(options.musts, result.placement.lineup.songs)
   }
 
   Roles { opener, closer, musts, others, skipped } = assign_roles(listed, options)
@@ -186,24 +195,24 @@ fn choose_songs(listed: [Song], options: Options) -> Selection {
     fail Failure.bad_input("{culprits} don't fit in {options.limit}{with_gap}")
   }
 
-  choice = if options.pick { required.open_to(others) } else { required.filled_from_top(others) }
+  placement = if options.pick { required.open_to(others) } else { required.filled_from_top(others) }
   spec spare = time_between(opener, closer, options.limit, gap) - time_needed(musts, gap)
   prove spare == required.limit.seconds - running_time(required.songs, gap)
   prove required.songs[..required.songs.size - 1] == [opener] + musts
   prove if options.pick {
-    is_permutation(choice.lineup.candidates, others.filter(song => slot(song, gap) <= spare))
+    is_permutation(placement.lineup.candidates, others.filter(song => slot(song, gap) <= spare))
   } else {
-    choice.lineup.songs == [opener] + musts + preferred(others, spare, gap) + [closer]
+    placement.lineup.songs == [opener] + musts + preferred(others, spare, gap) + [closer]
   }
 
-  spec all = choice.lineup.songs + choice.unplaced + skipped
+  spec all = placement.lineup.songs + placement.unplaced + skipped
   prove is_permutation(all, listed)
   proof titles.part_has_no_repeats(all, listed)
-  prove choice.lineup.songs[0] == opener
-    and choice.lineup.songs[choice.lineup.songs.size - 1] == closer
-  prove every song in [opener] + musts + [closer] { choice.lineup.songs.has(song) }
-  prove are_listed(options.musts, choice.lineup.songs)
-  Selection { choice, skipped }
+  prove placement.lineup.songs[0] == opener
+    and placement.lineup.songs[placement.lineup.songs.size - 1] == closer
+  prove every song in [opener] + musts + [closer] { placement.lineup.songs.has(song) }
+  prove are_listed(options.musts, placement.lineup.songs)
+  Selection { placement, skipped }
 }
 
 // What the leader is promised of any set, however its songs were chosen.
@@ -227,10 +236,10 @@ spec fn honors(set: [Song], listed: [Song], options: Options) -> Bool {
 pub proof fn every_order_honors_the_options(order: Order, listed: [Song], options: Options) {
   require has_no_repeats(listed)
   claim if choose_songs(listed, options) returns selection {
-    if order.lineup == selection.choice.lineup { honors(order.songs, listed, options) }
+    if order.lineup == selection.placement.lineup { honors(order.songs, listed, options) }
   }
 
   if choose_songs(listed, options) returns selection {
-    order_honors_the_options(order, selection.choice, listed, options)
+    placement_binds_its_orders(order, selection.placement, listed, options)
   }
 }

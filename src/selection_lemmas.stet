@@ -86,18 +86,24 @@ proof fn each_song_has_one_role(listed: [Song], opener: Song, closer: Song, opti
   }
 }
 
-proof fn order_honors_the_options(order: Order, choice: Choice, listed: [Song], options: Options) {
-  spec sure = choice.lineup.songs
+// An order can only add candidates to its lineup, so it keeps what holds of the placement.
+proof fn placement_binds_its_orders(
+  order: Order,
+  placement: Placement,
+  listed: [Song],
+  options: Options,
+) {
+  spec sure = placement.lineup.songs
   spec skipped = listed.filter(song => is_named(song, options.skips))
 
-  require has_no_repeats(listed), is_permutation(sure + choice.unplaced + skipped, listed)
+  require has_no_repeats(listed), is_permutation(sure + placement.unplaced + skipped, listed)
   require has_title(sure[0], options.opener), has_title(sure[sure.size - 1], options.closer)
-  require are_listed(options.musts, sure), choice.lineup.limit == options.limit
-  require choice.lineup.gap == options.gap_or_zero(), choice.offers_all_that_fit()
+  require are_listed(options.musts, sure), placement.lineup.limit == options.limit
+  require placement.lineup.gap == options.gap_or_zero(), placement.offers_all_that_fit()
 
-  claim if order.lineup == choice.lineup { honors(order.songs, listed, options) }
+  claim if order.lineup == placement.lineup { honors(order.songs, listed, options) }
 
-  if order.lineup == choice.lineup {
+  if order.lineup == placement.lineup {
     set = order.songs
     prove every song: Song { sure.count_of(song) <= set.count_of(song) }
     prove every song: Song {
@@ -109,9 +115,9 @@ proof fn order_honors_the_options(order: Order, choice: Choice, listed: [Song], 
     prove every song in sure { set.has(song) }
     prove are_listed(options.musts, set)
     prove every song in set { listed.has(song) and not is_named(song, options.skips) }
-    prove is_full(set, choice.unplaced, options.limit, options.gap_or_zero())
+    prove is_full(set, placement.unplaced, options.limit, options.gap_or_zero())
     prove every song in listed {
-      is_named(song, options.skips) or sure.has(song) or choice.unplaced.has(song)
+      is_named(song, options.skips) or sure.has(song) or placement.unplaced.has(song)
     }
   }
 }
