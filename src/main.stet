@@ -1,5 +1,5 @@
 // setlist FILE --opener TITLE --closer TITLE --limit LENGTH
-part selection, selection_lemmas
+part selection, selection_rules, selection_lemmas
 
 import cli
 import io
@@ -7,7 +7,7 @@ import system
 import ./keeper { Patience }
 import ./lengths { Gap, Length, no_gap }
 import ./lineup {
-  Lineup, Placement, is_full, preferred, running_time, slot, time_between, time_needed,
+  Lineup, Placement, TooLong, is_full, preferred, running_time, slot, time_between, time_needed,
 }
 import ./order { Order }
 import ./search { ChainCount, Exchange, Plan, Rounds }

@@ -23,40 +23,6 @@ fn find_songs(listed: [Song], wanted: [Text]) -> List<Song> {
   }
 }
 
-// The musts, apart from any that's a pin as well.
-spec fn musts_of(listed: [Song], opener: Song, closer: Song, options: Options) -> [Song] {
-  listed.filter(song => song != opener and song != closer and is_named(song, options.musts))
-}
-
-// The songs that no option names.
-spec fn others_of(listed: [Song], opener: Song, closer: Song, options: Options) -> [Song] {
-  listed.filter(song => {
-    song != opener
-      and song != closer
-      and not is_named(song, options.musts)
-      and not is_named(song, options.skips)
-  })
-}
-
-// Whether these two songs are the pins, every title is listed, and none is both played and skipped.
-spec fn titles_agree(listed: [Song], opener: Song, closer: Song, options: Options) -> Bool {
-  has_title(opener, options.opener)
-    and has_title(closer, options.closer)
-    and opener != closer
-    and are_listed(options.musts, listed)
-    and are_listed(options.skips, listed)
-    and every song in [opener] + musts_of(listed, opener, closer, options) + [closer] {
-      not is_named(song, options.skips)
-    }
-}
-
-// Whether the limit also has room for the pins and the musts.
-spec fn can_honor(listed: [Song], opener: Song, closer: Song, options: Options) -> Bool {
-  titles_agree(listed, opener, closer, options)
-    and time_needed(musts_of(listed, opener, closer, options), options.gap_or_zero())
-      <= time_between(opener, closer, options.limit, options.gap_or_zero())
-}
-
 // Each listed song has one of these roles. The lists keep the order of the leader's.
 data Roles {
   opener: Song,
@@ -137,26 +103,9 @@ fn choose_songs(listed: [Song], options: Options) -> Selection {
     }
   }
 
-  // The set has the leader's pins, musts, limit and gap, and the rest is chosen from the top of the
-  // list. With --pick, the search may choose any of the rest that fit.
+  // The lineup and the skipped songs are the ones that the options ask for.
   claim if succeeds {
-    set = result.placement.lineup.songs
-    candidates = result.placement.lineup.candidates
-    gap = options.gap_or_zero()
-    opener = set[0]
-    closer = set[set.size - 1]
-    musts = musts_of(listed, opener, closer, options)
-    others = others_of(listed, opener, closer, options)
-    spare = time_between(opener, closer, options.limit, gap) - time_needed(musts, gap)
-    can_honor(listed, opener, closer, options)
-      and result.placement.lineup.limit == options.limit
-      and result.placement.lineup.gap == gap
-      and if options.pick {
-        set == [opener] + musts + [closer]
-          and is_permutation(candidates, others.filter(song => slot(song, gap) <= spare))
-      } else {
-        set == [opener] + musts + preferred(others, spare, gap) + [closer] and candidates.is_empty()
-      }
+    is_lineup_asked_for(result.placement.lineup, listed, options)
   }
 
   claim if succeeds {
@@ -186,13 +135,7 @@ fn choose_songs(listed: [Song], options: Options) -> Selection {
   gap = options.gap_or_zero()
   required = Lineup.new(opener, closer, musts, options.limit, gap) catch too_long {
     prove not can_honor(listed, opener, closer, options)
-    culprits = match too_long {
-      :pins => "the opener ({opener.length}) and the closer ({closer.length})"
-      :musts(seconds) => "the songs that must be played ({lengths.format(seconds)})"
-    }
-
-    with_gap: Text = if gap == no_gap { "" } else { " with a pause of {gap} between songs" }
-    fail Failure.bad_input("{culprits} don't fit in {options.limit}{with_gap}")
+    fail Failure.bad_input(too_long_message(too_long, opener, closer, options))
   }
 
   placement = if options.pick { required.open_to(others) } else { required.filled_from_top(others) }
@@ -215,31 +158,13 @@ fn choose_songs(listed: [Song], options: Options) -> Selection {
   Selection { placement, skipped }
 }
 
-// What the leader is promised of any set, however its songs were chosen.
-spec fn honors(set: [Song], listed: [Song], options: Options) -> Bool {
-  set.size >= 2
-    and has_title(set[0], options.opener)
-    and has_title(set[set.size - 1], options.closer)
-    and are_listed(options.musts, set)
-    and has_no_repeats(set)
-    and running_time(set, options.gap_or_zero()) <= options.limit.seconds
-    and (every song in set { listed.has(song) and not is_named(song, options.skips) })
-    and is_full(
-      set,
-      listed.filter(song => not is_named(song, options.skips)),
-      options.limit,
-      options.gap_or_zero(),
-    )
-}
-
-// Whatever the search does with the songs that it's given, no order of them lets the leader down.
-pub proof fn every_order_honors_the_options(order: Order, listed: [Song], options: Options) {
-  require has_no_repeats(listed)
-  claim if choose_songs(listed, options) returns selection {
-    if order.lineup == selection.placement.lineup { honors(order.songs, listed, options) }
+fn too_long_message(too_long: TooLong, opener: Song, closer: Song, options: Options) -> Text {
+  culprits = match too_long {
+    :pins => "the opener ({opener.length}) and the closer ({closer.length})"
+    :musts(seconds) => "the songs that must be played ({lengths.format(seconds)})"
   }
 
-  if choose_songs(listed, options) returns selection {
-    placement_binds_its_orders(order, selection.placement, listed, options)
-  }
+  gap = options.gap_or_zero()
+  with_gap: Text = if gap == no_gap { "" } else { " with a pause of {gap} between songs" }
+  "{culprits} don't fit in {options.limit}{with_gap}"
 }
