@@ -9,8 +9,15 @@
 part of main
 
 fn find_pin(listed: [Song], role: Str, title: Str) -> Song {
+  proved require has_no_repeats(listed)
+
+  // No other song could have been meant.
+  claim if succeeds { listed.has(result) }
+  claim every song in listed { has_title(song, title) == (succeeds and song == result) }
+
   at = titles.find(listed, title)
     else fail Failure.bad_input("the {role} \"{title}\" isn't in the list")
+  proof titles.title_names_one_song(listed, listed[at])
   listed[at]
 }
 
@@ -21,6 +28,15 @@ fn find_songs(listed: [Song], wanted: [Text]) -> List<Song> {
   titles.find_all(listed, wanted) catch unknown {
     fail Failure.bad_input("the song \"{unknown.title}\" isn't in the list")
   }
+}
+
+// A pin that's also named as a must is only a pin.
+fn find_musts(listed: [Song], opener: Song, closer: Song, options: Options) -> List<Song> {
+  claim succeeds == are_listed(options.musts, listed)
+  claim if succeeds { result == musts_of(listed, opener, closer, options) }
+
+  proof musts_are_named_songs_less_pins(listed, opener, closer, options)
+  find_songs(listed, options.musts).filter(song => song != opener and song != closer)
 }
 
 // Each listed song has one of these roles. The lists keep the order of the leader's.
@@ -40,38 +56,15 @@ fn assign_roles(listed: [Song], options: Options) -> Roles {
     }
   }
 
-  claim if succeeds {
-    listed.has(result.opener)
-      and listed.has(result.closer)
-      and titles_agree(listed, result.opener, result.closer, options)
-      and result.musts == musts_of(listed, result.opener, result.closer, options)
-      and result.others == others_of(listed, result.opener, result.closer, options)
-      and result.skipped == listed.filter(song => is_named(song, options.skips))
-  }
-
-  claim if succeeds {
-    is_permutation(
-      [result.opener] + result.musts + [result.closer] + result.others + result.skipped,
-      listed,
-    )
-  }
+  claim if succeeds { are_roles_asked_for(result, listed, options) }
 
   opener = find_pin(listed, "opener", options.opener)
   closer = find_pin(listed, "closer", options.closer)
-
-  // No other songs could have been meant, so the refusals below are fair.
-  proof {
-    titles.title_names_one_song(listed, opener)
-    titles.title_names_one_song(listed, closer)
-  }
-
   if opener == closer {
     fail Failure.bad_input("the opener and the closer are the same song")
   }
 
-  musts = find_songs(listed, options.musts).filter(song => song != opener and song != closer)
-  proof musts_are_named_songs_less_pins(listed, opener, closer, options)
-  prove musts == musts_of(listed, opener, closer, options)
+  musts = find_musts(listed, opener, closer, options)
   skipped = find_songs(listed, options.skips)
   is_required = Set.of([opener] + musts + [closer])
   if skipped.first_where(song => is_required.has(song)) is some(song) {
@@ -79,14 +72,14 @@ fn assign_roles(listed: [Song], options: Options) -> Roles {
     fail Failure.bad_input("\"{song.title}\" can't be both played and skipped")
   }
 
-  prove every song in [opener] + musts + [closer] { listed.has(song) and not skipped.has(song) }
-  prove every song in listed { skipped.has(song) == is_named(song, options.skips) }
-  prove titles_agree(listed, opener, closer, options)
   is_skipped = Set.of(skipped)
   others = listed.filter(song => not is_required.has(song) and not is_skipped.has(song))
-  prove every song in listed { is_skipped.has(song) == is_named(song, options.skips) }
-  proof others_are_the_rest(listed, opener, closer, is_required, is_skipped, options)
-  proof each_song_has_one_role(listed, opener, closer, options)
+  proof {
+    titles_agree_if_no_conflict(listed, opener, closer, is_required, options)
+    others_are_the_rest(listed, opener, closer, is_required, is_skipped, options)
+    each_song_has_one_role(listed, opener, closer, options)
+  }
+
   Roles { opener, closer, musts, others, skipped }
 }
 
@@ -124,43 +117,26 @@ fn choose_songs(listed: [Song], options: Options) -> Selection {
       and are_listed(options.musts, result.placement.lineup.songs)
   }
 
-  Roles { opener, closer, musts, others, skipped } = assign_roles(listed, options)
-
-  // No other songs could have been meant, so the refusal below is fair.
-  proof {
-    titles.title_names_one_song(listed, opener)
-    titles.title_names_one_song(listed, closer)
+  roles = assign_roles(listed, options)
+  placement = place_songs(roles, options) catch too_long {
+    proof lack_of_time_is_refused_fairly(roles, listed, options)
+    fail Failure.bad_input(too_long_message(too_long, roles, options))
   }
 
-  gap = options.gap_or_zero()
-  required = Lineup.new(opener, closer, musts, options.limit, gap) catch too_long {
-    prove not can_honor(listed, opener, closer, options)
-    fail Failure.bad_input(too_long_message(too_long, opener, closer, options))
-  }
-
-  placement = if options.pick { required.open_to(others) } else { required.filled_from_top(others) }
-  spec spare = time_between(opener, closer, options.limit, gap) - time_needed(musts, gap)
-  prove spare == required.limit.seconds - running_time(required.songs, gap)
-  prove required.songs[..required.songs.size - 1] == [opener] + musts
-  prove if options.pick {
-    is_permutation(placement.lineup.candidates, others.filter(song => slot(song, gap) <= spare))
-  } else {
-    placement.lineup.songs == [opener] + musts + preferred(others, spare, gap) + [closer]
-  }
-
-  spec all = placement.lineup.songs + placement.unplaced + skipped
-  prove is_permutation(all, listed)
-  proof titles.part_has_no_repeats(all, listed)
-  prove placement.lineup.songs[0] == opener
-    and placement.lineup.songs[placement.lineup.songs.size - 1] == closer
-  prove every song in [opener] + musts + [closer] { placement.lineup.songs.has(song) }
-  prove are_listed(options.musts, placement.lineup.songs)
-  Selection { placement, skipped }
+  proof placement_follows_the_roles(placement, roles, listed, options)
+  Selection { placement, skipped: roles.skipped }
 }
 
-fn too_long_message(too_long: TooLong, opener: Song, closer: Song, options: Options) -> Text {
+// The pins and the musts get their time first.
+fn place_songs(roles: Roles, options: Options) -> Placement {
+  required =
+    Lineup.new(roles.opener, roles.closer, roles.musts, options.limit, options.gap_or_zero())
+  if options.pick { required.open_to(roles.others) } else { required.filled_from_top(roles.others) }
+}
+
+fn too_long_message(too_long: TooLong, roles: Roles, options: Options) -> Text {
   culprits = match too_long {
-    :pins => "the opener ({opener.length}) and the closer ({closer.length})"
+    :pins => "the opener ({roles.opener.length}) and the closer ({roles.closer.length})"
     :musts(seconds) => "the songs that must be played ({lengths.format(seconds)})"
   }
 

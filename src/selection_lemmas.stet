@@ -33,6 +33,28 @@ proof fn conflict_is_refused_fairly(
   prove not titles_agree(listed, opener, closer, options)
 }
 
+proof fn titles_agree_if_no_conflict(
+  listed: [Song],
+  opener: Song,
+  closer: Song,
+  is_required: Set<Song>,
+  options: Options,
+) {
+  spec required = [opener] + musts_of(listed, opener, closer, options) + [closer]
+  spec skipped = listed.filter(song => is_named(song, options.skips))
+
+  require listed.has(opener), listed.has(closer), opener != closer
+  require has_title(opener, options.opener), has_title(closer, options.closer)
+  require are_listed(options.musts, listed), are_listed(options.skips, listed)
+  require every song: Song { is_required.has(song) == required.has(song) }
+  require every song in skipped { not is_required.has(song) }
+
+  claim titles_agree(listed, opener, closer, options)
+
+  prove every song in required { listed.has(song) and not skipped.has(song) }
+  prove every song in listed { skipped.has(song) == is_named(song, options.skips) }
+}
+
 proof fn others_are_the_rest(
   listed: [Song],
   opener: Song,
@@ -42,16 +64,18 @@ proof fn others_are_the_rest(
   options: Options,
 ) {
   spec musts = musts_of(listed, opener, closer, options)
+  spec skipped = listed.filter(song => is_named(song, options.skips))
 
-  require every song in listed {
+  require every song: Song {
     is_required.has(song) == ([opener] + musts + [closer]).has(song)
   }
 
-  require every song in listed { is_skipped.has(song) == is_named(song, options.skips) }
+  require every song: Song { is_skipped.has(song) == skipped.has(song) }
 
   claim listed.filter(song => not is_required.has(song) and not is_skipped.has(song))
     == others_of(listed, opener, closer, options)
 
+  prove every song in listed { is_skipped.has(song) == is_named(song, options.skips) }
   filter_same(
     listed,
     song => not is_required.has(song) and not is_skipped.has(song),
@@ -83,6 +107,75 @@ proof fn each_song_has_one_role(listed: [Song], opener: Song, closer: Song, opti
         + others.count_of(song)
         + skipped.count_of(song)
       == listed.count_of(song)
+  }
+}
+
+proof fn lack_of_time_is_refused_fairly(roles: Roles, listed: [Song], options: Options) {
+  require has_no_repeats(listed), are_roles_asked_for(roles, listed, options)
+  require time_needed(roles.musts, options.gap_or_zero())
+    > time_between(roles.opener, roles.closer, options.limit, options.gap_or_zero())
+  claim every opener in listed {
+    every closer in listed { not can_honor(listed, opener, closer, options) }
+  }
+
+  titles.title_names_one_song(listed, roles.opener)
+  titles.title_names_one_song(listed, roles.closer)
+  prove not can_honor(listed, roles.opener, roles.closer, options)
+}
+
+proof fn placement_follows_the_roles(
+  placement: Placement,
+  roles: Roles,
+  listed: [Song],
+  options: Options,
+) {
+  spec set = placement.lineup.songs
+  spec all = set + placement.unplaced + roles.skipped
+
+  require has_no_repeats(listed), are_roles_asked_for(roles, listed, options)
+  require place_songs(roles, options) returns placement
+
+  claim is_lineup_asked_for(placement.lineup, listed, options)
+  claim is_permutation(all, listed) and has_no_repeats(all)
+  claim placement.offers_all_that_fit() and are_listed(options.musts, set)
+
+  Roles { opener, closer, musts, others, skipped } = roles
+  gap = options.gap_or_zero()
+  spare = time_between(opener, closer, options.limit, gap) - time_needed(musts, gap)
+  if Lineup.new(opener, closer, musts, options.limit, gap) returns required {
+    prove spare == required.limit.seconds - running_time(required.songs, gap)
+    prove required.songs[..required.songs.size - 1] == [opener] + musts
+  }
+
+  prove if options.pick {
+    is_permutation(placement.lineup.candidates, others.filter(song => slot(song, gap) <= spare))
+  } else {
+    set == [opener] + musts + preferred(others, spare, gap) + [closer]
+  }
+
+  prove is_permutation(all, listed)
+  titles.part_has_no_repeats(all, listed)
+  prove set[0] == opener and set[set.size - 1] == closer
+  prove every song in [opener] + musts + [closer] { set.has(song) }
+  musts_are_played(set, listed, opener, closer, options)
+}
+
+proof fn musts_are_played(
+  set: [Song],
+  listed: [Song],
+  opener: Song,
+  closer: Song,
+  options: Options,
+) {
+  require are_listed(options.musts, listed)
+  require every song in [opener] + musts_of(listed, opener, closer, options) + [closer] {
+    set.has(song)
+  }
+
+  claim are_listed(options.musts, set)
+
+  prove every song in listed {
+    if is_named(song, options.musts) { set.has(song) }
   }
 }
 

@@ -18,6 +18,7 @@ spec fn others_of(listed: [Song], opener: Song, closer: Song, options: Options) 
 
 // Whether these two songs are the pins, every title is listed, and none is both played and skipped.
 spec fn titles_agree(listed: [Song], opener: Song, closer: Song, options: Options) -> Bool {
+  opaque
   has_title(opener, options.opener)
     and has_title(closer, options.closer)
     and opener != closer
@@ -35,9 +36,22 @@ spec fn can_honor(listed: [Song], opener: Song, closer: Song, options: Options) 
       <= time_between(opener, closer, options.limit, options.gap_or_zero())
 }
 
+// Whether each listed song has the role that the options give it, and no other.
+spec fn are_roles_asked_for(roles: Roles, listed: [Song], options: Options) -> Bool {
+  Roles { opener, closer, musts, others, skipped } = roles
+  listed.has(opener)
+    and listed.has(closer)
+    and titles_agree(listed, opener, closer, options)
+    and musts == musts_of(listed, opener, closer, options)
+    and others == others_of(listed, opener, closer, options)
+    and skipped == listed.filter(song => is_named(song, options.skips))
+    and is_permutation([opener] + musts + [closer] + others + skipped, listed)
+}
+
 // Whether the lineup has the leader's pins, musts, limit and gap, and the rest is chosen from the
 // top of the list. With --pick, the search may choose any of the rest that fit.
 spec fn is_lineup_asked_for(lineup: Lineup, listed: [Song], options: Options) -> Bool {
+  opaque
   set = lineup.songs
   gap = options.gap_or_zero()
   opener = set[0]
