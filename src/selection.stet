@@ -17,7 +17,6 @@ fn find_pin(listed: [Song], role: Str, title: Str) -> Song {
 
   at = titles.find(listed, title)
     else fail Failure.bad_input("the {role} \"{title}\" isn't in the list")
-  proof titles.title_names_one_song(listed, listed[at])
   listed[at]
 }
 

@@ -75,7 +75,6 @@ proof fn others_are_the_rest(
   claim listed.filter(song => not is_required.has(song) and not is_skipped.has(song))
     == others_of(listed, opener, closer, options)
 
-  prove every song in listed { is_skipped.has(song) == is_named(song, options.skips) }
   filter_same(
     listed,
     song => not is_required.has(song) and not is_skipped.has(song),
@@ -173,10 +172,6 @@ proof fn musts_are_played(
   }
 
   claim are_listed(options.musts, set)
-
-  prove every song in listed {
-    if is_named(song, options.musts) { set.has(song) }
-  }
 }
 
 // An order can only add candidates to its lineup, so it keeps what holds of the placement.
