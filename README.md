@@ -213,7 +213,7 @@ Only tested:
   full set. With the list and pins above, four runs of five have to reach the lowest cost known for
   45:00 (79, or 488 with "Slow River" and "Wildfire" as musts), and come within 5% of that for
   1:30:00, which is 340 (test/picks.sh).
-- That turning the list upside down doesn't change which songs are picked (test/large.sh).
+- That turning the list upside down doesn't change which songs are picked (test/seeds.sh).
 - That the search finds good orders. On sets of up to eight songs, a chain is compared with trying
   them all. On the forty of examples/songs.csv, with each of two pairs of pins, the built program has
   to reach the lowest cost known (1,000 and 949) in four runs of five, and come within 5% of it in
