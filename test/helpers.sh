@@ -29,3 +29,21 @@ run_and_check() (
   "$PROGRAM" "$list" $pins "$@" > "$sheet"
   awk -v options="$pins $*" -f "$here/check_sheet.awk" "$list" "$sheet"
 )
+
+# search_examples RUNS OPTION... prints a sheet of examples/songs.csv for each seed from 1 to RUNS.
+search_examples() (
+  runs=$1
+  shift
+  for seed in $(seq "$runs"); do "$PROGRAM" "$here/../examples/songs.csv" --seed "$seed" "$@"; done
+)
+
+# expect_cheap SHEETS HOW_MANY COST wants so many of the sheets in that file to cost no more.
+expect_cheap() (
+  costs=$(sed -n 's/^Total cost: //p' "$1")
+  reached=0
+  for cost in $costs; do
+    if [ "$cost" -le "$3" ]; then reached=$((reached + 1)); fi
+  done
+
+  [ "$reached" -ge "$2" ] || fail "$1: fewer than $2 runs reached $3:" $costs
+)
