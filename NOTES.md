@@ -21,9 +21,9 @@
     over more than one line and holds at least as many commas as there are between the header's cells.
 
 ## Other rules that a user would notice
-- Columns may come in any order and any case. Other columns, empty rows and spaces of any kind
-  around a name or a cell are ignored. A list is refused if it names one of the four columns twice,
-  or if a song's row and the header differ in their number of cells.
+- A column's name may be in any case. Empty rows, and spaces of any kind around a name or a cell, are
+  ignored. A list is refused if it names one of the four columns twice, or if a song's row and the
+  header differ in their number of cells.
 - A list must be UTF-8, with commas between its cells. A mistake in a row is reported with its line.
 - A cell runs over more than one line if it has an LF or a CR in it, even at its start or its end. The
   limit on such a cell's commas applies to the header's own cells too.
